@@ -1,0 +1,27 @@
+# Notes
+
+## Open questions
+SPEC.md is silent on these. Each has the answer that the program gives today.
+
+1. **Is relief backdated?** No. If a lease needs three low months, the third is the first with
+   relief, and the first two stay at full rent. In the same way, the month that completes the
+   recovery is the first without relief.
+2. **Has traffic that's exactly at the threshold crossed it?** It isn't low. It breaks a run of low
+   months, and counts toward recovery.
+3. **What is lost traffic measured against?** A baseline that the lease fixes: the same calendar
+   month of a named year, or an agreed monthly figure. It doesn't roll forward, or a closure in its
+   second year would be compared with itself.
+4. **How far does the minimum fall?** By the share of the baseline that was lost in that month. This
+   holds in every month of relief, including those in which traffic is recovering.
+5. **Does the cause of a loss matter?** No. Counts by gate can't tell a closure from a quiet month.
+6. **Is the minimum monthly or yearly?** Monthly. Each month is settled alone, with no yearly true-up.
+
+## Rules that must always hold
+1. A passenger counts at most once for each kiosk, however often their walk passes it.
+2. Relief starts only after the lease's number of low months in a row, and stops only after its
+   number of recovered months in a row. Once such a run is complete, it does start or stop.
+3. Relief never takes the rent below the percentage owed on actual sales.
+4. Relief never raises the rent, and a month without relief keeps its full minimum.
+5. A vendor is credited exactly what they paid above the resettled rent, and never money that they
+   didn't pay.
+6. A missing or contradictory record is refused. It's never read as lost traffic.
