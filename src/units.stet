@@ -1,0 +1,25 @@
+// The quantities that the other modules share.
+
+// An exact amount in the lease's currency.
+pub type Amount = Decimal(2)
+pub type Money = Amount where it >= 0, "can't be negative"
+
+pub type Percentage = Decimal(2)
+pub type Percent = Percentage where 0 <= it <= 100, "must be a percentage from 0 to 100"
+
+// 100%, in the hundredths of a percent that a Percent's `units` counts.
+pub const whole = 10_000
+
+pub type Passengers = Int where it >= 0, "can't be negative"
+
+// The passengers who walked past a kiosk in one month, and the number that its lease assumed.
+pub data Traffic { actual: Passengers, baseline: Passengers }
+
+pub fn Traffic.lost(self) -> Passengers {
+  claim result == max(@baseline - @actual, 0)
+
+  if @actual < @baseline { @baseline - @actual } else { 0 }
+}
+
+expect Traffic { actual: 60, baseline: 100 }.lost() == 40
+expect Traffic { actual: 130, baseline: 100 }.lost() == 0
