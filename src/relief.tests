@@ -1,0 +1,34 @@
+// In `lows`, an L is a low month. In the result, an R is a month with relief.
+fn timeline(lows: Str, start: MonthCount, stop: MonthCount) -> Text {
+  terms = Terms { threshold: 80, months_to_start: start, months_to_stop: stop }
+  in_relief = terms.months_in_relief(lows.bytes.map(letter => letter == 'L'))
+  in_relief.map(is_on => if is_on { "R" } else { "." }).join("")
+}
+
+test "relief starts and stops in the month that completes a run" {
+  expect timeline(".LLLL...", start: 3, stop: 2) == "...RRR.."
+  expect timeline("L.LL.", start: 1, stop: 1) == "R.RR."
+  expect timeline("", start: 1, stop: 1) == ""
+}
+
+test "a broken run counts for nothing" {
+  expect timeline("LL.LL.LL", start: 3, stop: 2) == "........"
+  expect timeline("LLL.L.L..", start: 3, stop: 2) == "..RRRRRR."
+}
+
+test "a second closure needs a full run of its own" {
+  expect timeline("LLL..LLL", start: 3, stop: 2) == "..RR...R"
+}
+
+test "a run that's longer than the records never completes" {
+  expect timeline("LLLL", start: Int.max_value(), stop: 1) == "...."
+  expect timeline("L...", start: 1, stop: Int.max_value()) == "RRRR"
+}
+
+test "traffic is low only below the threshold" {
+  terms = Terms { threshold: 80, months_to_start: 1, months_to_stop: 1 }
+  expect terms.is_low(Traffic { actual: 799, baseline: 1_000 })
+  expect not terms.is_low(Traffic { actual: 800, baseline: 1_000 })
+  expect not terms.is_low(Traffic { actual: 0, baseline: 0 })
+  expect not terms.is_low(Traffic { actual: Int.max_value(), baseline: Int.max_value() })
+}
