@@ -1,7 +1,7 @@
 // Works out one month's rent, and resettles it against what was paid.
 must not panic
 
-import ./units { Money, Percent, Traffic, whole }
+import ./units { Money, Percent, Traffic, is_nearest, whole }
 
 pub type Settlement {
   pub readonly full_minimum: Money,
@@ -20,12 +20,6 @@ pub type Settlement {
   claim @paid - @credit + @due == @rent
   claim @credit == 0 or @due == 0
   claim @credit <= @paid
-
-// Says that `rounded` is `numerator / denominator` to the nearest whole number, with halves going
-// up.
-pub spec fn is_nearest(rounded: Int, numerator: Int, denominator: Int) -> Bool {
-  -denominator < 2 * (rounded * denominator - numerator) <= denominator
-}
 
 pub fn percentage_rent(sales: Money, rate: Percent) -> Money {
   claim is_nearest(result.units, sales.units * rate.units, whole)

@@ -23,3 +23,9 @@ pub fn Traffic.lost(self) -> Passengers {
 
 expect Traffic { actual: 60, baseline: 100 }.lost() == 40
 expect Traffic { actual: 130, baseline: 100 }.lost() == 0
+
+// Says that `rounded` is `numerator / denominator` to the nearest whole number, with halves going
+// up.
+pub spec fn is_nearest(rounded: Int, numerator: Int, denominator: Int) -> Bool {
+  -denominator < 2 * (rounded * denominator - numerator) <= denominator
+}

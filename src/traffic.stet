@@ -1,0 +1,77 @@
+// Counts the passengers who walk past a kiosk.
+must not panic
+
+import time { YearMonth }
+import ./units { Passengers, Percent, is_nearest, whole }
+
+// One whole walk, and the share of a gate's passengers who take it.
+pub data Route { share: Percent = 100, via: List<Text> }
+
+fn Route.passes(self, frontage: [Text]) -> Bool { frontage.any(place => @via.has(place)) }
+
+// Each passenger takes exactly one of their gate's routes, so that none is lost or counted twice.
+pub type Routes = List<Route>
+  where it.sum(route => i128(route.share.units)) == whole, "must have shares that add up to 100"
+
+pub data Gate { name: Text, routes: Routes, passengers: Map<YearMonth, Passengers> }
+
+pub type Problem = no_count(gate: Text, month: YearMonth) | too_many_passengers(month: YearMonth)
+
+Problem is Shown {
+  fn text(self) -> Text {
+    match self {
+      :no_count(gate, month) =>
+        "gate {gate} has no passenger count for {month} (write 0 if it was closed)"
+      :too_many_passengers(month) => "there are too many passengers to count in {month}"
+    }
+  }
+}
+
+// The share of a gate's passengers who pass any of these places, in hundredths of a percent.
+spec fn share_of(routes: [Route], frontage: [Text]) -> Int {
+  routes
+    .filter(route => route.via.any(place => frontage.has(place)))
+    .sum(route => route.share.units)
+}
+
+fn share_passing(routes: Routes, frontage: [Text]) -> Int {
+  claim result == share_of(routes, frontage)
+  claim 0 <= result <= whole
+
+  routes.sum(route => if route.passes(frontage) { route.share.units } else { 0 })
+}
+
+spec fn count_of(gate: Gate, month: YearMonth) -> Int { gate.passengers.get(month) else 0 }
+
+// The passengers who pass any of these places, in ten-thousandths of a passenger.
+pub spec fn exact_footfall(gates: [Gate], frontage: [Text], month: YearMonth) -> Int {
+  gates.sum(gate => count_of(gate, month) * share_of(gate.routes, frontage))
+}
+
+// Returns how many passengers walked past at least one of the places in `frontage`, to the nearest
+// whole passenger.
+pub fn footfall(gates: [Gate], frontage: [Text], month: YearMonth) -> Passengers {
+  claim if succeeds {
+    is_nearest(result, exact_footfall(gates, frontage, month), whole)
+  }
+
+  // However the routes wind, a kiosk never sees more passengers than the gates did.
+  claim if succeeds { result <= gates.sum(gate => count_of(gate, month)) }
+
+  // A gap in the records is never taken for a closed gate.
+  claim if succeeds {
+    every gate in gates { gate.passengers.has(month) }
+  }
+
+  var total: i128 = 0
+  for at, gate in gates {
+    invariant total == exact_footfall(gates[..at], frontage, month)
+    invariant 0 <= total <= whole * gates[..at].sum(each => count_of(each, month))
+    invariant total <= at * Int.max_value() * whole
+
+    count = gate.passengers.get(month) else fail Problem.no_count(gate.name, month)
+    total += i128(count) * share_passing(gate.routes, frontage)
+  }
+
+  Passengers.of((total + whole / 2) / whole) else fail Problem.too_many_passengers(month)
+}
