@@ -13,7 +13,40 @@ fn Route.passes(self, frontage: [Text]) -> Bool { frontage.any(place => @via.has
 pub type Routes = List<Route>
   where it.sum(route => i128(route.share.units)) == whole, "must have shares that add up to 100"
 
-pub data Gate { name: Text, routes: Routes, passengers: Map<YearMonth, Passengers> }
+// Routes that replace a gate's usual ones, as when a corridor closes. With no `through`, they stay.
+pub data Detour { from: YearMonth, through: YearMonth? = none, routes: Routes }
+  where from <= (through else from), "ends before it begins"
+
+fn Detour.covers(self, month: YearMonth) -> Bool {
+  if @through is some(last) { @from <= month <= last } else { @from <= month }
+}
+
+// Two periods overlap just when one of them begins during the other.
+pub type Detours = List<Detour>
+  where every i, a in it {
+    every j, b in it { i == j or not a.covers(b.from) }
+  }, "must not overlap"
+
+pub data Gate {
+  name: Text,
+  routes: Routes,
+  detours: Detours = [],
+  passengers: Map<YearMonth, Passengers>,
+}
+
+fn Gate.routes_in(self, month: YearMonth) -> read Routes {
+  claim every detour in @detours {
+    if detour.covers(month) { result == detour.routes }
+  }
+
+  claim if not @detours.any(detour => detour.covers(month)) { result == @routes }
+
+  for detour in @detours {
+    if detour.covers(month) { return detour.routes }
+  }
+
+  @routes
+}
 
 pub type Problem = no_count(gate: Text, month: YearMonth) | too_many_passengers(month: YearMonth)
 
@@ -45,7 +78,7 @@ spec fn count_of(gate: Gate, month: YearMonth) -> Int { gate.passengers.get(mont
 
 // The passengers who pass any of these places, in ten-thousandths of a passenger.
 pub spec fn exact_footfall(gates: [Gate], frontage: [Text], month: YearMonth) -> Int {
-  gates.sum(gate => count_of(gate, month) * share_of(gate.routes, frontage))
+  gates.sum(gate => count_of(gate, month) * share_of(gate.routes_in(month), frontage))
 }
 
 // Returns how many passengers walked past at least one of the places in `frontage`, to the nearest
@@ -70,7 +103,7 @@ pub fn footfall(gates: [Gate], frontage: [Text], month: YearMonth) -> Passengers
     invariant total <= at * Int.max_value() * whole
 
     count = gate.passengers.get(month) else fail Problem.no_count(gate.name, month)
-    total += i128(count) * share_passing(gate.routes, frontage)
+    total += i128(count) * share_passing(gate.routes_in(month), frontage)
   }
 
   Passengers.of((total + whole / 2) / whole) else fail Problem.too_many_passengers(month)

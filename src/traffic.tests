@@ -51,3 +51,30 @@ test "a total that doesn't fit is refused" {
   expect footfall([busiest], ["hall"], january) == Int.max_value()
   expect footfall([busiest, busiest], ["hall"], january) fails :too_many_passengers(_)
 }
+
+fn detour(from: YearMonth, through: YearMonth?, place: Text) -> Detour {
+  Detour { from, through, routes: [Route { via: [place] }] }
+}
+
+test "a detour replaces the usual routes from its first month through its last" {
+  months = january.through(YearMonth { year: 2026, month: 6 })
+  gates = [
+    Gate {
+      name: "A1",
+      routes: [Route { via: ["hall"] }],
+      detours: [detour(months[4], none, "bridge"), detour(months[1], months[2], "tunnel")],
+      passengers: Map.of(months, month => (month, 7)),
+    },
+  ]
+  expect months.map(month => footfall(gates, ["hall"], month)) == [7, 0, 0, 7, 0, 0]
+  expect months.map(month => footfall(gates, ["tunnel"], month)) == [0, 7, 7, 0, 0, 0]
+  expect months.map(month => footfall(gates, ["bridge"], month)) == [0, 0, 0, 0, 7, 7]
+}
+
+test "detours may follow each other, but not share a month" {
+  months = january.through(YearMonth { year: 2026, month: 4 })
+  early = detour(months[0], months[1], "tunnel")
+  expect Detours.of([early, detour(months[2], none, "bridge")]) is not none
+  expect Detours.of([early, detour(months[1], months[3], "bridge")]) is none
+  expect Detours.of([detour(months[3], none, "bridge"), detour(months[0], none, "tunnel")]) is none
+}
