@@ -1,8 +1,10 @@
 // Applies a kiosk's lease to its traffic and its sales, month by month.
+must not panic
+
 import time { YearMonth }
 import ./relief
 import ./rent { Settlement }
-import ./traffic { Gate, footfall }
+import ./traffic { Gate, exact_footfall, footfall }
 import ./units { Money, Passengers, Percent, Traffic, is_nearest, whole }
 
 // The traffic that the lease assumed.
@@ -71,7 +73,22 @@ fn baseline_month(start: YearMonth, month: YearMonth) -> YearMonth {
   }
 }
 
+// Says that `traffic` is what this kiosk had in `month`, and what its lease compares that with.
+spec fn is_traffic_of(kiosk: Kiosk, gates: [Gate], month: YearMonth, traffic: Traffic) -> Bool {
+  is_nearest(traffic.actual, exact_footfall(gates, kiosk.frontage, month), whole)
+    and match kiosk.lease.baseline {
+      :agreed(passengers) => traffic.baseline == passengers
+      :year_starting(start) => any earlier: YearMonth {
+        earlier.month == month.month
+          and 0 <= start.months_until(earlier) < 12
+          and is_nearest(traffic.baseline, exact_footfall(gates, kiosk.frontage, earlier), whole)
+      }
+    }
+}
+
 pub fn Kiosk.traffic_in(self, gates: [Gate], month: YearMonth) -> Traffic {
+  claim if succeeds { is_traffic_of(self, gates, month, result) }
+
   baseline = match @lease.baseline {
     :year_starting(start) => footfall(gates, @frontage, baseline_month(start, month))
     :agreed(passengers) => passengers
@@ -80,7 +97,34 @@ pub fn Kiosk.traffic_in(self, gates: [Gate], month: YearMonth) -> Traffic {
   Traffic { actual: footfall(gates, @frontage, month), baseline }
 }
 
+// Says that a line's amounts come from this account and this lease. Settlement's own claims then
+// fix the rent and the credit.
+spec fn is_priced_by(lease: Lease, account: Account, line: Line) -> Bool {
+  amounts = line.settlement
+  line.month == account.month
+    and line.sales == account.sales
+    and amounts.paid == account.paid
+    and amounts.full_minimum == (account.minimum else lease.minimum)
+    and is_nearest(
+      amounts.percentage_rent.units,
+      account.sales.units * lease.percent_of_sales.units,
+      whole,
+    )
+    and if line.in_relief and line.traffic.actual < line.traffic.baseline {
+      is_nearest(
+        amounts.minimum.units,
+        amounts.full_minimum.units * line.traffic.actual,
+        line.traffic.baseline,
+      )
+    } else {
+      amounts.minimum == amounts.full_minimum
+    }
+}
+
 fn Lease.line_for(self, account: Account, traffic: Traffic, is_low: Bool, in_relief: Bool) -> Line {
+  claim is_priced_by(self, account, result)
+  claim result.traffic == traffic and result.is_low == is_low and result.in_relief == in_relief
+
   full_minimum = account.minimum else @minimum
   minimum = if in_relief { rent.reduced_minimum(full_minimum, traffic) } else { full_minimum }
   percentage_rent = rent.percentage_rent(account.sales, @percent_of_sales)
@@ -90,6 +134,40 @@ fn Lease.line_for(self, account: Account, traffic: Traffic, is_low: Bool, in_rel
 
 // Returns a line for each of the kiosk's accounts. It has no relief before the first of them.
 pub fn Kiosk.settle(self, gates: [Gate]) -> List<Line> {
+  claim if succeeds {
+    result.size == @accounts.size and every at, line in result {
+      is_traffic_of(self, gates, line.month, line.traffic)
+        and line.is_low == @lease.relief.is_low(line.traffic)
+        and is_priced_by(@lease, @accounts[at], line)
+    }
+  }
+
+  claim if succeeds {
+    every at in 0..result.size {
+      relief.follows_terms(
+        @lease.relief,
+        result.map(line => line.is_low),
+        result.map(line => line.in_relief),
+        at,
+      )
+    }
+  }
+
+  claim if succeeds {
+    every at in 1..result.size { result[at - 1].month.months_until(result[at].month) == 1 }
+  }
+
+  // The airport always keeps its share of sales, to within half a cent of rounding, and the vendor
+  // never gets back more than they paid.
+  claim if succeeds {
+    every at, account in @accounts {
+      kept =
+        account.paid.units - result[at].settlement.credit.units + result[at].settlement.due.units
+      kept * whole + whole / 2 > account.sales.units * @lease.percent_of_sales.units
+        and result[at].settlement.credit <= account.paid
+    }
+  }
+
   for at in 1..@accounts.size {
     previous = @accounts[at - 1].month
     next = @accounts[at].month
