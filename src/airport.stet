@@ -1,0 +1,138 @@
+// The library's entry point. It checks an airport's records, and settles each kiosk.
+must not panic
+
+import ./kiosk { Kiosk, Line }
+import ./traffic { Gate }
+import ./units { Amount, Money }
+
+pub data Airport {
+  // Every name that a route or a frontage may use. A misspelled one would look like lost traffic.
+  places: List<Text>,
+  gates: List<Gate>,
+  kiosks: List<Kiosk>,
+}
+
+pub data Statement { kiosk: Text, lines: List<Line>, total_credit: Money, total_due: Money }
+
+pub type Problem =
+  | repeated_gate(Text)
+  | repeated_kiosk(Text)
+  | unknown_on_route(gate: Text, place: Text)
+  | unknown_frontage(kiosk: Text, place: Text)
+  | on_no_route(kiosk: Text)
+  | bad_traffic(kiosk: Text, traffic.Problem)
+  | bad_accounts(kiosk: Text, kiosk.Problem)
+  | total_too_large(kiosk: Text)
+
+Problem is Shown {
+  fn text(self) -> Text {
+    match self {
+      :repeated_gate(name) => "gate {name} is listed twice"
+      :repeated_kiosk(name) => "kiosk {name} is listed twice"
+      :unknown_on_route(name, place) => "gate {name}: \"{place}\" isn't one of the places"
+      :unknown_frontage(name, place) => "kiosk {name}: \"{place}\" isn't one of the places"
+      :on_no_route(name) => "kiosk {name}: no route passes it, so its traffic can't be measured"
+      :bad_traffic(name, problem) => "kiosk {name}: {problem}"
+      :bad_accounts(name, problem) => "kiosk {name}: {problem}"
+      :total_too_large(name) => "kiosk {name}: its total is too large"
+    }
+  }
+}
+
+// Returns a statement for each kiosk, in order.
+pub fn Airport.settle(self) -> List<Statement> {
+  claim if succeeds {
+    result.size == @kiosks.size and every at, statement in result {
+      statement.kiosk == @kiosks[at].name
+        and statement.lines == @kiosks[at].settle(@gates)
+        and statement.total_credit.units
+          == statement.lines.sum(line => line.settlement.credit.units)
+        and statement.total_due.units == statement.lines.sum(line => line.settlement.due.units)
+    }
+  }
+
+  // Listing a gate again can't count its passengers twice, and nor can a kiosk be credited twice.
+  claim if succeeds {
+    every i in 0..@gates.size {
+      every j in 0..i { @gates[i].name != @gates[j].name }
+    }
+  }
+
+  claim if succeeds {
+    every i in 0..@kiosks.size {
+      every j in 0..i { @kiosks[i].name != @kiosks[j].name }
+    }
+  }
+
+  if first_repeated(@gates.map(gate => gate.name)) is some(name) {
+    fail Problem.repeated_gate(name)
+  }
+
+  if first_repeated(@kiosks.map(each => each.name)) is some(name) {
+    fail Problem.repeated_kiosk(name)
+  }
+
+  @check_places()
+  @kiosks.map(each => statement_for(each, @gates))
+}
+
+fn first_repeated(names: [Text]) -> Text? {
+  claim if result is none {
+    every i in 0..names.size {
+      every j in 0..i { names[i] != names[j] }
+    }
+  }
+
+  var seen = Set<Text>()
+  for name in names {
+    if seen.has(name) { return name }
+    seen.add(name)
+  }
+
+  none
+}
+
+fn Airport.check_places(self) {
+  known = Set.of(@places)
+  var walked = Set<Text>()
+  for gate in @gates {
+    for route in gate.routes + gate.detours.flat_map(detour => detour.routes) {
+      for place in route.via {
+        if not known.has(place) { fail Problem.unknown_on_route(gate.name, place) }
+        walked.add(place)
+      }
+    }
+  }
+
+  for each in @kiosks {
+    for place in each.frontage {
+      if not known.has(place) { fail Problem.unknown_frontage(each.name, place) }
+    }
+
+    // Its gates were probably left out, and it would seem to have lost every passenger.
+    if not each.frontage.any(place => walked.has(place)) { fail Problem.on_no_route(each.name) }
+  }
+}
+
+fn statement_for(tenant: Kiosk, gates: [Gate]) -> Statement {
+  name = tenant.name
+  lines = tenant.settle(gates) catch e {
+    match e {
+      traffic.Problem(problem) => fail Problem.bad_traffic(name, problem)
+      kiosk.Problem(problem) => fail Problem.bad_accounts(name, problem)
+    }
+  }
+
+  total_credit =
+    total(lines.map(line => line.settlement.credit)) else fail Problem.total_too_large(name)
+  total_due = total(lines.map(line => line.settlement.due)) else fail Problem.total_too_large(name)
+  Statement { kiosk: name, lines, total_credit, total_due }
+}
+
+// Returns none if the sum doesn't fit.
+fn total(amounts: [Money]) -> Money? {
+  claim if result is some(sum) { sum.units == amounts.sum(amount => amount.units) }
+
+  cents = try Int.of(amounts.sum(amount => i128(amount.units)))
+  Money.of(Amount.units(cents))
+}

@@ -1,0 +1,84 @@
+import time { YearMonth }
+import ./kiosk { Account, Lease }
+import ./relief
+import ./traffic { Detour, Route }
+
+const may = YearMonth { year: 2026, month: 5 }
+const june = YearMonth { year: 2026, month: 6 }
+
+fn gate_on(pier: Str, in_may: units.Passengers, in_june: units.Passengers) -> Gate {
+  passengers = Map.of_pairs([(may, in_may), (june, in_june)])
+  Gate { name: "{pier}1", routes: [Route { via: ["hall", pier] }], passengers }
+}
+
+fn kiosk_at(place: Str, baseline: units.Passengers) -> Kiosk {
+  terms = relief.Terms { threshold: 80, months_to_start: 1, months_to_stop: 1 }
+  Kiosk {
+    name: place,
+    frontage: [place],
+    lease: Lease {
+      minimum: 1_000,
+      percent_of_sales: 10,
+      baseline: :agreed(baseline),
+      relief: terms,
+    },
+    accounts: [may, june].map(month => Account { month, sales: 2_000, paid: 1_000 }),
+  }
+}
+
+// Half of pier A's passengers move to pier B in May, and the rest follow in June.
+fn sample() -> Airport {
+  Airport {
+    places: ["hall", "A", "B", "lounge"],
+    gates: [gate_on("A", 50, 0), gate_on("B", 150, 200)],
+    kiosks: [kiosk_at("hall", 200), kiosk_at("A", 100), kiosk_at("B", 100)],
+  }
+}
+
+test "when flights move, only the kiosk that they no longer pass is credited" {
+  totals = sample().settle().map(statement => "{statement.kiosk} {statement.total_credit}")
+  expect totals == ["hall 0.00", "A 1300.00", "B 0.00"]
+}
+
+test "a gate or a kiosk that's listed twice is refused" {
+  expect Airport {
+    ..sample(),
+    gates: sample().gates + [gate_on("A", 1, 1)],
+  }.settle() fails :repeated_gate("A1")
+
+  expect Airport {
+    ..sample(),
+    kiosks: sample().kiosks + [kiosk_at("A", 1)],
+  }.settle() fails :repeated_kiosk("A")
+}
+
+test "a misspelled place is refused" {
+  var airport = sample()
+  airport.kiosks[0].frontage.push("Hall")
+  expect airport.settle() fails :unknown_frontage("hall", "Hall")
+  airport.gates[1].detours = [Detour { from: june, routes: [Route { via: ["hal"] }] }]
+  expect airport.settle() fails :unknown_on_route("B1", "hal")
+  airport.gates[0].routes = [Route { via: ["a"] }]
+  expect airport.settle() fails :unknown_on_route("A1", "a")
+}
+
+test "a kiosk that no route passes is refused" {
+  expect Airport { ..sample(), kiosks: [kiosk_at("lounge", 100)] }.settle() fails :on_no_route(
+    "lounge"
+  )
+  expect Airport { ..sample(), gates: [] }.settle() fails :on_no_route("hall")
+}
+
+test "a problem with a kiosk's months names the kiosk" {
+  var airport = sample()
+  airport.kiosks[1].accounts.reverse()
+  expect airport.settle() fails :bad_accounts("A", :not_consecutive(_, _))
+  airport.gates[1].passengers.clear()
+  expect airport.settle() fails :bad_traffic("hall", :no_count("B1", _))
+}
+
+test "a total that doesn't fit is refused" {
+  var airport = sample()
+  for edit account in airport.kiosks[0].accounts { account.paid = 90_000_000_000_000_000 }
+  expect airport.settle() fails :total_too_large("hall")
+}
