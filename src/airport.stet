@@ -1,6 +1,7 @@
 // The library's entry point. It checks an airport's records, and settles each kiosk.
 must not panic
 
+import json { Json }
 import ./kiosk { Kiosk, Line }
 import ./traffic { Gate }
 import ./units { Amount, Money }
@@ -11,6 +12,8 @@ pub data Airport {
   gates: List<Gate>,
   kiosks: List<Kiosk>,
 }
+
+pub Airport is Json
 
 pub data Statement { kiosk: Text, lines: List<Line>, total_credit: Money, total_due: Money }
 
