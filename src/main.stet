@@ -9,6 +9,7 @@ import ./report
 // Works out each kiosk's lost traffic, rent relief and monthly credit.
 data Options {
   file: cli.File?,  // the airport's records, as JSON (standard input if there's none)
+  json: Bool,       // print JSON in place of tables
 }
 
 Options is cli.Cli { file as "FILE" }
@@ -27,7 +28,7 @@ fn main() -> u8 {
   records = json.decode_strict<Airport>(input) catch e { return report_error(1, "{e}") }
   statements = records.settle() catch e { return report_error(1, "{e}") }
 
-  output = report.tables(statements)
+  output = if options.json { report.as_json(statements) } else { report.tables(statements) }
   io.with_stdout(add => add(output)) catch e {
     return report_error(3, "the output is incomplete: {e}")
   }

@@ -15,6 +15,22 @@ test "the example is settled, from a file or from standard input" with scenarios
   })
 }
 
+test "--json gives every figure of a month" with scenarios {
+  april = `{"month":"2026-04","traffic":27500,"baseline":50000,"lost":22500,"is_low":true,`
+    + `"in_relief":true,"sales":48000.00,"full_minimum":9000.00,"minimum":4950.00,`
+    + `"percentage_rent":5760.00,"rent":5760.00,"relief":3240.00,"paid":9000.00,`
+    + `"credit":3240.00,"due":0.00}`
+  with_tool(() => {
+    compact = run_command("--json in").stdout.replace(" ", "").replace("\n", "")
+    expect compact.starts_with(`[{"kiosk":"PierACoffee","months":[{"month":"2026-01",`)
+    expect compact.contains(april)
+    expect compact.contains(
+      `"rent":8460.00,"relief":540.00,"paid":8000.00,"credit":0.00,"due":460.00}`
+    )
+    expect compact.ends_with(`"total_credit":11940.00,"total_due":460.00}]`)
+  })
+}
+
 test "a file that can't be read exits with 2" with scenarios {
   with_tool(() => {
     expect run_command("x")

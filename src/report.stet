@@ -1,8 +1,11 @@
-// Lays out statements for a person to read.
+// Lays out statements for a person to read, or as JSON for another program.
+import json { Json }
 import printf
+import time { YearMonth }
 import unicode
 import ./airport { Statement }
 import ./kiosk { Line }
+import ./units { Money, Passengers }
 
 const headings: List<Text> = [
   "month", "traffic", "baseline", "lost", "low", "relief", "minimum", "of sales", "rent", "paid",
@@ -39,3 +42,57 @@ fn section(statement: Statement) -> Text {
 
 // Returns a table for each kiosk, with a blank line between them.
 pub fn tables(statements: [Statement]) -> Text { statements.map(section).join("\n") }
+
+data JsonStatement { kiosk: Text, months: List<JsonMonth>, total_credit: Money, total_due: Money }
+
+data JsonMonth {
+  month: YearMonth,
+  traffic: Passengers,
+  baseline: Passengers,
+  lost: Passengers,
+  is_low: Bool,
+  in_relief: Bool,
+  sales: Money,
+  full_minimum: Money,
+  minimum: Money,
+  percentage_rent: Money,
+  rent: Money,
+  relief: Money,
+  paid: Money,
+  credit: Money,
+  due: Money,
+}
+
+JsonStatement is Json
+
+fn json_month(line: Line) -> JsonMonth {
+  amounts = line.settlement
+  JsonMonth {
+    month: line.month,
+    traffic: line.traffic.actual,
+    baseline: line.traffic.baseline,
+    lost: line.traffic.lost(),
+    is_low: line.is_low,
+    in_relief: line.in_relief,
+    sales: line.sales,
+    full_minimum: amounts.full_minimum,
+    minimum: amounts.minimum,
+    percentage_rent: amounts.percentage_rent,
+    rent: amounts.rent,
+    relief: amounts.relief,
+    paid: amounts.paid,
+    credit: amounts.credit,
+    due: amounts.due,
+  }
+}
+
+pub fn as_json(statements: [Statement]) -> Text {
+  written = statements.map(statement => JsonStatement {
+    kiosk: statement.kiosk,
+    months: statement.lines.map(json_month),
+    total_credit: statement.total_credit,
+    total_due: statement.total_due,
+  })
+
+  "{json.pretty(json.encode(written))}\n"
+}
