@@ -1,0 +1,63 @@
+#!/usr/bin/env python3
+# Settles an airport that's larger than any real one: 250 gates, 400 kiosks and 20 years.
+# Every gate's routes pass the hall, and pier 0 is closed from 2030 on.
+import json
+import os
+import subprocess
+from decimal import Decimal
+
+PIERS, GATES_PER_PIER, KIOSKS = 10, 25, 400
+MONTHS = [f"{year}-{month:02}" for year in range(2020, 2041) for month in range(1, 13)]
+SETTLED = MONTHS[12:]
+
+
+def gate(pier, number):
+    walk = ["hall"] + [f"pier {pier} bay {bay}" for bay in range(number + 1)]
+    return {
+        "name": f"{pier}-{number}",
+        "routes": [
+            {"share": 60, "via": walk},
+            {"share": 30, "via": ["train"] + walk},
+            {"share": 10, "via": walk + walk[::-1] + walk},
+        ],
+        "detours": [{"from": "2025-03", "through": "2025-04", "routes": [{"via": walk}]}],
+        "passengers": {m: 0 if pier == 0 and m >= "2030" else 20_000 for m in MONTHS},
+    }
+
+
+def kiosk(number):
+    pier, bay = number % PIERS, number // PIERS % (GATES_PER_PIER - 1)
+    return {
+        "name": f"kiosk {number}",
+        "frontage": [f"pier {pier} bay {bay}", f"pier {pier} bay {bay + 1}"],
+        "lease": {
+            "minimum": 9000,
+            "percent_of_sales": 10,
+            "baseline": {"year_starting": MONTHS[0]},
+            "relief": {"threshold": 80, "months_to_start": 3, "months_to_stop": 3},
+        },
+        "accounts": [{"month": m, "sales": 10_000, "paid": 9000} for m in SETTLED],
+    }
+
+
+bays = [(pier, number) for pier in range(PIERS) for number in range(GATES_PER_PIER)]
+airport = {
+    "places": ["hall", "train"] + [f"pier {pier} bay {bay}" for pier, bay in bays],
+    "gates": [gate(pier, number) for pier, number in bays],
+    "kiosks": [kiosk(number) for number in range(KIOSKS)],
+}
+with open("airport.json", "w") as file:
+    json.dump(airport, file)
+
+command = [os.environ["PROGRAM"], "airport.json"]
+tables = subprocess.check_output(command, text=True)
+assert tables.count("\ntotal ") == KIOSKS
+
+statements = json.loads(subprocess.check_output(command + ["--json"]), parse_float=Decimal)
+assert len(statements) == KIOSKS
+months_in_relief = sum(m >= "2030-03" for m in SETTLED)
+for number, statement in enumerate(statements):
+    gates_beyond = GATES_PER_PIER - number // PIERS % (GATES_PER_PIER - 1)
+    assert statement["months"][0]["traffic"] == gates_beyond * 20_000, statement["kiosk"]
+    expected = 8000 * months_in_relief if number % PIERS == 0 else 0
+    assert statement["total_credit"] == expected, statement["kiosk"]
