@@ -25,3 +25,19 @@ SPEC.md is silent on these. Each has the answer that the program gives today.
 5. A vendor is credited exactly what they paid above the resettled rent, and never money that they
    didn't pay.
 6. A missing or contradictory record is refused. It's never read as lost traffic.
+
+## Other rules
+- A kiosk has no relief, and no run under way, before its first account. To settle a later month,
+  give the accounts from before the traffic fell.
+- The counts are taken to put each passenger at one gate. Someone who's in the counts of both an
+  arrival gate and a departure gate is two passengers.
+- A month's traffic is rounded once, to the nearest passenger, and that's the figure that is compared
+  with the threshold. Money is rounded to the nearest cent. Halves go up.
+- A month whose baseline is 0 isn't low, and keeps its full minimum.
+- A baseline year has to end before the kiosk's first account.
+- An overpayment is credited even in a month without relief. One month's credit isn't set against
+  another's debt.
+- Sales and payments can't be negative.
+- Names are compared exactly, including their case. A JSON field that isn't known is refused.
+- A kiosk that no route or detour passes is refused, since its gates were probably left out.
+- If any record is refused, no kiosk gets a statement.
