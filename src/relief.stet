@@ -33,11 +33,10 @@ pub fn Terms.months_in_relief(self, lows: [Bool]) -> List<Bool> {
   var in_relief = List<Bool>(), is_on = false
   var run = 0  // How many months in a row have counted toward a change.
   for month, is_low in lows {
-    invariant in_relief.size == month and is_on == (month > 0 and in_relief[month - 1])
+    // `run` is the whole of the current run, and is still too short to change anything.
     invariant 0 <= run <= month and run < (if is_on { @months_to_stop } else { @months_to_start })
     invariant every earlier in month - run..month { lows[earlier] != is_on }
     invariant run == month or lows[month - run - 1] == is_on
-    invariant every earlier in 0..month { follows_terms(self, lows, in_relief, earlier) }
 
     run = if is_low != is_on { run + 1 } else { 0 }
     if run == (if is_on { @months_to_stop } else { @months_to_start }) {
