@@ -4,7 +4,7 @@ must not panic
 import time { YearMonth }
 import ./relief
 import ./rent { Settlement }
-import ./traffic { Gate, exact_footfall, footfall }
+import ./traffic { Gate, footfall, is_footfall }
 import ./units { Money, Passengers, Percent, Traffic, is_nearest, whole }
 
 // The traffic that the lease assumed.
@@ -75,15 +75,14 @@ fn baseline_month(start: YearMonth, month: YearMonth) -> YearMonth {
 
 // Says that `traffic` is what this kiosk had in `month`, and what its lease compares that with.
 spec fn is_traffic_of(kiosk: Kiosk, gates: [Gate], month: YearMonth, traffic: Traffic) -> Bool {
-  is_nearest(traffic.actual, exact_footfall(gates, kiosk.frontage, month), whole)
-    and match kiosk.lease.baseline {
-      :agreed(passengers) => traffic.baseline == passengers
-      :year_starting(start) => any earlier: YearMonth {
-        earlier.month == month.month
-          and 0 <= start.months_until(earlier) < 12
-          and is_nearest(traffic.baseline, exact_footfall(gates, kiosk.frontage, earlier), whole)
-      }
+  is_footfall(traffic.actual, gates, kiosk.frontage, month) and match kiosk.lease.baseline {
+    :agreed(passengers) => traffic.baseline == passengers
+    :year_starting(start) => any earlier: YearMonth {
+      earlier.month == month.month
+        and 0 <= start.months_until(earlier) < 12
+        and is_footfall(traffic.baseline, gates, kiosk.frontage, earlier)
     }
+  }
 }
 
 pub fn Kiosk.traffic_in(self, gates: [Gate], month: YearMonth) -> Traffic {

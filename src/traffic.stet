@@ -77,24 +77,22 @@ fn share_passing(routes: Routes, frontage: [Text]) -> Int {
 spec fn count_of(gate: Gate, month: YearMonth) -> Int { gate.passengers.get(month) else 0 }
 
 // The passengers who pass any of these places, in ten-thousandths of a passenger.
-pub spec fn exact_footfall(gates: [Gate], frontage: [Text], month: YearMonth) -> Int {
+spec fn exact_footfall(gates: [Gate], frontage: [Text], month: YearMonth) -> Int {
   gates.sum(gate => count_of(gate, month) * share_of(gate.routes_in(month), frontage))
+}
+
+// Says that `count` is the footfall, that it's no more than the gates saw however the routes wind,
+// and that no gap in the records was taken for a closed gate.
+pub spec fn is_footfall(count: Int, gates: [Gate], frontage: [Text], month: YearMonth) -> Bool {
+  is_nearest(count, exact_footfall(gates, frontage, month), whole)
+    and count <= gates.sum(gate => count_of(gate, month))
+    and gates.all(gate => gate.passengers.has(month))
 }
 
 // Returns how many passengers walked past at least one of the places in `frontage`, to the nearest
 // whole passenger.
 pub fn footfall(gates: [Gate], frontage: [Text], month: YearMonth) -> Passengers {
-  claim if succeeds {
-    is_nearest(result, exact_footfall(gates, frontage, month), whole)
-  }
-
-  // However the routes wind, a kiosk never sees more passengers than the gates did.
-  claim if succeeds { result <= gates.sum(gate => count_of(gate, month)) }
-
-  // A gap in the records is never taken for a closed gate.
-  claim if succeeds {
-    every gate in gates { gate.passengers.has(month) }
-  }
+  claim if succeeds { is_footfall(result, gates, frontage, month) }
 
   var total: i128 = 0
   for at, gate in gates {
