@@ -67,6 +67,8 @@ pub fn Airport.settle(self) -> List<Statement> {
     }
   }
 
+  claim if succeeds { has_sound_places(self) }
+
   if first_repeated(@gates.map(gate => gate.name)) is some(name) {
     fail Problem.repeated_gate(name)
   }
@@ -95,16 +97,48 @@ fn first_repeated(names: [Text]) -> Text? {
   none
 }
 
+// Says that one of the gate's routes goes through `place`, whatever its share or its dates.
+spec fn goes_through(gate: Gate, place: Text) -> Bool {
+  gate.routes.any(route => route.via.has(place))
+    or gate.detours.any(detour => detour.routes.any(route => route.via.has(place)))
+}
+
+spec fn is_walked(gates: [Gate], place: Text) -> Bool {
+  gates.any(gate => goes_through(gate, place))
+}
+
+// Says that no place is misspelled, and that some route or detour passes each kiosk.
+spec fn has_sound_places(airport: Airport) -> Bool {
+  every place: Text {
+    if is_walked(airport.gates, place) { airport.places.has(place) }
+  }
+    and every tenant in airport.kiosks {
+      tenant.frontage.all(place => airport.places.has(place))
+        and tenant.frontage.any(place => is_walked(airport.gates, place))
+    }
+}
+
+fn places_on_routes(gate: Gate) -> List<Text> {
+  claim every place: Text { result.has(place) == goes_through(gate, place) }
+
+  (gate.routes + gate.detours.flat_map(detour => detour.routes)).flat_map(route => route.via)
+}
+
 fn Airport.check_places(self) {
+  claim succeeds == has_sound_places(self)
+
   known = Set.of(@places)
   var walked = Set<Text>()
-  for gate in @gates {
-    for route in gate.routes + gate.detours.flat_map(detour => detour.routes) {
-      for place in route.via {
-        if not known.has(place) { fail Problem.unknown_on_route(gate.name, place) }
-        walked.add(place)
-      }
+  for at, gate in @gates {
+    invariant every place: Text { walked.has(place) == is_walked(@gates[..at], place) }
+    invariant every place in walked { known.has(place) }
+
+    on_routes = places_on_routes(gate)
+    if on_routes.first_where(place => not known.has(place)) is some(place) {
+      fail Problem.unknown_on_route(gate.name, place)
     }
+
+    walked.extend(on_routes)
   }
 
   for each in @kiosks {

@@ -62,6 +62,40 @@ test "a misspelled place is refused" {
   expect airport.settle() fails :unknown_on_route("A1", "a")
 }
 
+test "a misspelled place is refused on any route, whatever its share or its dates" {
+  share = units.Percentage(each(0, 40, 100))
+  var routes = [Route { share, via: ["hall", "b"] }, Route { share: 100 - share, via: ["B"] }]
+  if each(false, true) { routes.reverse() }
+
+  var usual = sample(), detoured = sample()
+  usual.gates[1].routes = copy routes
+  expect usual.settle() fails :unknown_on_route("B1", "b")
+
+  from = YearMonth { year: each(2020, 2026, 2090), month: 6 }
+  detoured.gates[1].detours = [
+    Detour { from: may, through: may, routes: [Route { via: ["B"] }] },
+    Detour { from, through: from, routes: copy routes },
+  ]
+  expect detoured.settle() fails :unknown_on_route("B1", "b")
+}
+
+fn traffic_of(statement: Statement) -> List<Int> {
+  statement.lines.map(line => line.traffic.actual)
+}
+
+test "a kiosk is accepted if only part of its frontage is walked" {
+  var tenant = kiosk_at("lounge", 100)
+  tenant.frontage.insert(each(0, 1), "A")
+  expect traffic_of(Airport { ..sample(), kiosks: [tenant] }.settle()[0]) == [50, 0]
+}
+
+test "a kiosk is accepted if only a detour passes it" {
+  var airport = Airport { ..sample(), kiosks: [kiosk_at("lounge", 100)] }
+  routes = [Route { share: 70, via: ["B"] }, Route { share: 30, via: ["lounge", "B"] }]
+  airport.gates[1].detours = [Detour { from: june, routes: copy routes }]
+  expect traffic_of(airport.settle()[0]) == [0, 60]
+}
+
 test "a kiosk that no route passes is refused" {
   expect Airport { ..sample(), kiosks: [kiosk_at("lounge", 100)] }.settle() fails :on_no_route(
     "lounge"
