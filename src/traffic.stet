@@ -17,7 +17,15 @@ pub type Routes = List<Route>
 pub data Detour { from: YearMonth, through: YearMonth? = none, routes: Routes }
   where from <= (through else from), "ends before it begins"
 
+// Says that `month` is the detour's first month or its last, or is between them.
+spec fn is_during(detour: Detour, month: YearMonth) -> Bool {
+  detour.from.months_until(month) >= 0
+    and if detour.through is some(last) { month.months_until(last) >= 0 } else { true }
+}
+
 fn Detour.covers(self, month: YearMonth) -> Bool {
+  claim result == is_during(self, month)
+
   if @through is some(last) { @from <= month <= last } else { @from <= month }
 }
 
@@ -26,6 +34,17 @@ pub type Detours = List<Detour>
   where every i, a in it {
     every j, b in it { i == j or not a.covers(b.from) }
   }, "must not overlap"
+
+// Detours are accepted just when no month is in two of them.
+pub proof fn only_overlaps_are_refused(detours: List<Detour>) {
+  claim (Detours.of(detours) is none) == any month: YearMonth {
+    any i in 0..detours.size {
+      any j in 0..i {
+        is_during(detours[i], month) and is_during(detours[j], month)
+      }
+    }
+  }
+}
 
 pub data Gate {
   name: Text,
@@ -36,10 +55,10 @@ pub data Gate {
 
 fn Gate.routes_in(self, month: YearMonth) -> read Routes {
   claim every detour in @detours {
-    if detour.covers(month) { result == detour.routes }
+    if is_during(detour, month) { result == detour.routes }
   }
 
-  claim if not @detours.any(detour => detour.covers(month)) { result == @routes }
+  claim if not @detours.any(detour => is_during(detour, month)) { result == @routes }
 
   for detour in @detours {
     if detour.covers(month) { return detour.routes }
