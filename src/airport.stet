@@ -2,7 +2,7 @@
 must not panic
 
 import json { Json }
-import ./kiosk { Kiosk, Line }
+import ./kiosk { Kiosk, Line, has_sound_accounts }
 import ./traffic { Gate }
 import ./units { Amount, Money }
 
@@ -42,8 +42,33 @@ Problem is Shown {
   }
 }
 
+spec fn are_distinct(names: [Text]) -> Bool {
+  every i in 0..names.size {
+    every j in 0..i { names[i] != names[j] }
+  }
+}
+
+// Says that the credits, and the debts, each add up to no more cents than an Int can hold.
+spec fn totals_fit(lines: [Line]) -> Bool {
+  lines.sum(line => line.settlement.credit.units) <= Int.max_value()
+    and lines.sum(line => line.settlement.due.units) <= Int.max_value()
+}
+
+// Says that no record is missing, contradictory or too large. Listing a gate again would count its
+// passengers twice, and listing a kiosk again would credit it twice.
+pub spec fn is_sound(airport: Airport) -> Bool {
+  are_distinct(airport.gates.map(gate => gate.name))
+    and are_distinct(airport.kiosks.map(tenant => tenant.name))
+    and has_sound_places(airport)
+    and every tenant in airport.kiosks {
+      has_sound_accounts(tenant, airport.gates)
+        and if tenant.settle(airport.gates) returns lines { totals_fit(lines) }
+    }
+}
+
 // Returns a statement for each kiosk, in order.
 pub fn Airport.settle(self) -> List<Statement> {
+  claim succeeds == is_sound(self)
   claim if succeeds {
     result.size == @kiosks.size and every at, statement in result {
       statement.kiosk == @kiosks[at].name
@@ -53,21 +78,6 @@ pub fn Airport.settle(self) -> List<Statement> {
         and statement.total_due.units == statement.lines.sum(line => line.settlement.due.units)
     }
   }
-
-  // Listing a gate again can't count its passengers twice, and nor can a kiosk be credited twice.
-  claim if succeeds {
-    every i in 0..@gates.size {
-      every j in 0..i { @gates[i].name != @gates[j].name }
-    }
-  }
-
-  claim if succeeds {
-    every i in 0..@kiosks.size {
-      every j in 0..i { @kiosks[i].name != @kiosks[j].name }
-    }
-  }
-
-  claim if succeeds { has_sound_places(self) }
 
   if first_repeated(@gates.map(gate => gate.name)) is some(name) {
     fail Problem.repeated_gate(name)
@@ -82,14 +92,12 @@ pub fn Airport.settle(self) -> List<Statement> {
 }
 
 fn first_repeated(names: [Text]) -> Text? {
-  claim if result is none {
-    every i in 0..names.size {
-      every j in 0..i { names[i] != names[j] }
-    }
-  }
+  claim (result is none) == are_distinct(names)
 
   var seen = Set<Text>()
-  for name in names {
+  for at, name in names {
+    invariant every other: Text { seen.has(other) == names[..at].has(other) }
+
     if seen.has(name) { return name }
     seen.add(name)
   }
@@ -168,6 +176,7 @@ fn statement_for(tenant: Kiosk, gates: [Gate]) -> Statement {
 
 // Returns none if the sum doesn't fit.
 fn total(amounts: [Money]) -> Money? {
+  claim (result is none) == (amounts.sum(amount => amount.units) > Int.max_value())
   claim if result is some(sum) { sum.units == amounts.sum(amount => amount.units) }
 
   cents = try Int.of(amounts.sum(amount => i128(amount.units)))

@@ -116,3 +116,29 @@ test "a total that doesn't fit is refused" {
   for edit account in airport.kiosks[0].accounts { account.paid = 90_000_000_000_000_000 }
   expect airport.settle() fails :total_too_large("hall")
 }
+
+test "credits or debts are accepted up to the last cent that fits" {
+  half: Money = 46_116_860_184_273_879.03
+  is_credit = each(true, false)
+  var airport = sample()
+  airport.kiosks[0].accounts = [(may, half), (june, half + 0.01)].map(((month, amount)) => Account {
+    month,
+    sales: 0,
+    paid: if is_credit { amount } else { 0 },
+    minimum: some(if is_credit { 0 } else { amount }),
+  })
+
+  statement = airport.settle()[0]
+  expect (if is_credit { statement.total_credit } else { statement.total_due }).units
+    == Int.max_value()
+
+  edit first = airport.kiosks[0].accounts[0]
+  if is_credit { first.paid = half + 0.01 } else { first.minimum = half + 0.01 }
+  expect airport.settle() fails :total_too_large("hall")
+}
+
+test "an airport with no kiosks, or a kiosk with no accounts, is accepted" {
+  expect Airport { places: [], gates: [], kiosks: [] }.settle().is_empty()
+  expect Airport { ..sample(), kiosks: [Kiosk { ..kiosk_at("A", 100), accounts: [] }] }.settle()
+    == [Statement { kiosk: "A", lines: [], total_credit: 0, total_due: 0 }]
+}

@@ -4,7 +4,7 @@ must not panic
 import time { YearMonth }
 import ./relief
 import ./rent { Settlement }
-import ./traffic { Gate, footfall, is_footfall }
+import ./traffic { Gate, footfall, is_countable, is_footfall }
 import ./units { Money, Passengers, Percent, Traffic, is_nearest, whole }
 
 // The traffic that the lease assumed.
@@ -85,7 +85,21 @@ spec fn is_traffic_of(kiosk: Kiosk, gates: [Gate], month: YearMonth, traffic: Tr
   }
 }
 
+// Says that `month` can be counted, and so can the month that it's compared with, in a baseline
+// year that's already over.
+spec fn is_measurable(kiosk: Kiosk, gates: [Gate], month: YearMonth) -> Bool {
+  is_countable(gates, kiosk.frontage, month) and match kiosk.lease.baseline {
+    :agreed(_) => true
+    :year_starting(start) => start.months_until(month) >= 12 and any earlier: YearMonth {
+      earlier.month == month.month
+        and 0 <= start.months_until(earlier) < 12
+        and is_countable(gates, kiosk.frontage, earlier)
+    }
+  }
+}
+
 pub fn Kiosk.traffic_in(self, gates: [Gate], month: YearMonth) -> Traffic {
+  claim succeeds == is_measurable(self, gates, month)
   claim if succeeds { is_traffic_of(self, gates, month, result) }
 
   baseline = match @lease.baseline {
@@ -131,8 +145,18 @@ fn Lease.line_for(self, account: Account, traffic: Traffic, is_low: Bool, in_rel
   Line { month: account.month, sales: account.sales, traffic, is_low, in_relief, settlement }
 }
 
+// Says that the kiosk's accounts are for consecutive months, each of which can be measured.
+pub spec fn has_sound_accounts(kiosk: Kiosk, gates: [Gate]) -> Bool {
+  accounts = kiosk.accounts
+  accounts.all(account => is_measurable(kiosk, gates, account.month))
+    and every at in 1..accounts.size {
+      accounts[at - 1].month.months_until(accounts[at].month) == 1
+    }
+}
+
 // Returns a line for each of the kiosk's accounts. It has no relief before the first of them.
 pub fn Kiosk.settle(self, gates: [Gate]) -> List<Line> {
+  claim succeeds == has_sound_accounts(self, gates)
   claim if succeeds {
     result.size == @accounts.size and every at, line in result {
       is_traffic_of(self, gates, line.month, line.traffic)

@@ -63,3 +63,13 @@ test "a month can't be settled until the baseline year is over" {
   kiosk = kiosk_with(:year_starting(month_at(0)), [each(-1, 0, 11)])
   expect kiosk.settle(gates_with(List.filled(12, 100))) fails Problem.baseline_too_late(_, _)
 }
+
+test "a baseline year needs counts only for the months that are compared with it" {
+  kiosk = kiosk_with(:year_starting(month_at(0)), [13])
+  var gates = gates_with(List.filled(14, 100))
+  gates[0].passengers.retain((month, _) => month == month_at(1) or month == month_at(13))
+  expect kiosk.settle(gates)[0].traffic == Traffic { actual: 100, baseline: 100 }
+
+  _ = gates[0].passengers.swap_remove(month_at(each(1, 13)))
+  expect kiosk.settle(gates) fails traffic.Problem.no_count("A1", _)
+}

@@ -108,9 +108,16 @@ pub spec fn is_footfall(count: Int, gates: [Gate], frontage: [Text], month: Year
     and gates.all(gate => gate.passengers.has(month))
 }
 
+// Says that every gate has a count for `month`, and that the footfall fits in an Int once rounded.
+pub spec fn is_countable(gates: [Gate], frontage: [Text], month: YearMonth) -> Bool {
+  gates.all(gate => gate.passengers.has(month))
+    and exact_footfall(gates, frontage, month) < Int.max_value() * whole + whole / 2
+}
+
 // Returns how many passengers walked past at least one of the places in `frontage`, to the nearest
 // whole passenger.
 pub fn footfall(gates: [Gate], frontage: [Text], month: YearMonth) -> Passengers {
+  claim succeeds == is_countable(gates, frontage, month)
   claim if succeeds { is_footfall(result, gates, frontage, month) }
 
   var total: i128 = 0
