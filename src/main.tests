@@ -31,6 +31,33 @@ test "--json gives every figure of a month" with scenarios {
   })
 }
 
+// The example's figures, worked out by hand. May has relief though it isn't low, February is the
+// reverse, and the vendor paid more than the minimum in January and less in May.
+const example_figures: Str = """
+  month     traffic baseline lost  is_low in_relief sales    full_minimum minimum percentage_rent rent    relief  paid    credit  due
+  "2026-01" 50000   50000    0     false  false     80000.00 9000.00      9000.00 9600.00         9600.00 0.00    9600.00 0.00    0.00
+  "2026-02" 29000   50000    21000 true   false     45000.00 9000.00      9000.00 5400.00         9000.00 0.00    9000.00 0.00    0.00
+  "2026-03" 0       50000    50000 true   true      2500.00  9000.00      0.00    300.00          300.00  8700.00 9000.00 8700.00 0.00
+  "2026-04" 27500   50000    22500 true   true      48000.00 9000.00      4950.00 5760.00         5760.00 3240.00 9000.00 3240.00 0.00
+  "2026-05" 47000   50000    3000  false  true      66000.00 9000.00      8460.00 7920.00         8460.00 540.00  8000.00 0.00    460.00
+  "2026-06" 51000   50000    0     false  false     74000.00 9000.00      9000.00 8880.00         9000.00 0.00    9000.00 0.00    0.00
+  """
+
+test "--json prints the whole example, and nothing else" with scenarios {
+  rows = example_figures.lines().map(line => line.words().list())
+  months = rows[1..].map(row => {
+    members = List.filled_by(row.size, at => "\"{rows[0][at]}\":{row[at]}")
+    `{` + members.join(",") + `}`
+  })
+
+  expected = `[{"kiosk":"Pier A Coffee","months":[`
+    + months.join(",")
+    + `],"total_credit":11940.00,"total_due":460.00}]`
+  with_tool(() => {
+    expect run_command("--json in") == CommandResult { stdout: "{json.pretty(expected)}\n" }
+  })
+}
+
 test "a file that can't be read exits with 2" with scenarios {
   with_tool(() => {
     expect run_command("x")

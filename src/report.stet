@@ -65,7 +65,39 @@ data JsonMonth {
 
 JsonStatement is Json
 
+// Says that each figure of `line` is in `written`, under its own name.
+spec fn is_json_of_line(written: JsonMonth, line: Line) -> Bool {
+  amounts = line.settlement
+  written.month == line.month
+    and written.traffic == line.traffic.actual
+    and written.baseline == line.traffic.baseline
+    and written.lost == max(line.traffic.baseline - line.traffic.actual, 0)
+    and written.is_low == line.is_low
+    and written.in_relief == line.in_relief
+    and written.sales == line.sales
+    and written.full_minimum == amounts.full_minimum
+    and written.minimum == amounts.minimum
+    and written.percentage_rent == amounts.percentage_rent
+    and written.rent == amounts.rent
+    and written.relief == amounts.relief
+    and written.paid == amounts.paid
+    and written.credit == amounts.credit
+    and written.due == amounts.due
+}
+
+spec fn is_json_of(written: [JsonStatement], statements: [Statement]) -> Bool {
+  written.size == statements.size and every at, statement in statements {
+    written[at].kiosk == statement.kiosk
+      and written[at].total_credit == statement.total_credit
+      and written[at].total_due == statement.total_due
+      and written[at].months.size == statement.lines.size
+      and every month, line in statement.lines { is_json_of_line(written[at].months[month], line) }
+  }
+}
+
 fn json_month(line: Line) -> JsonMonth {
+  claim is_json_of_line(result, line)
+
   amounts = line.settlement
   JsonMonth {
     month: line.month,
@@ -87,6 +119,10 @@ fn json_month(line: Line) -> JsonMonth {
 }
 
 pub fn as_json(statements: [Statement]) -> Text {
+  // Another program bills from this, so the claim is about what a reader of the text gets.
+  claim json.try_decode<List<JsonStatement>>(result) is some(parsed)
+    and is_json_of(parsed, statements)
+
   written = statements.map(statement => JsonStatement {
     kiosk: statement.kiosk,
     months: statement.lines.map(json_month),
