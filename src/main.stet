@@ -19,6 +19,24 @@ fn report_error(exit_code: u8, message: Str) -> u8 {
 }
 
 fn main() -> u8 {
+  claim if io.write_stdout failed _ { result == 3 }
+  claim if json.decode_strict<Airport> failed _ or Airport.settle failed _ { result == 1 }
+  claim if cli.read<Options> returned _ { (result == 0) == (io.write_stdout returned _) }
+
+  // It settles the records as they were read, and writes their statements once, as it was asked to.
+  claim before Airport.settle(airport) {
+    last json.decode_strict<Airport> returned decoded and identical(decoded, airport)
+  }
+
+  claim io.write_stdout.calls.size <= 1
+  claim before io.write_stdout(bytes) {
+    any cli.read<Options>(_, _, _, _, _) returned asked {
+      any Airport.settle(_) returned settled {
+        bytes == (if asked.json { report.as_json(settled) } else { report.tables(settled) }).bytes
+      }
+    }
+  }
+
   options = cli.read<Options>("kiosk-relief") catch e { return cli.report(e) }
   input = io.reader_or_stdin(options.file?.path()).read_all() catch e {
     return report_error(2, "{e}")
@@ -29,9 +47,9 @@ fn main() -> u8 {
   statements = records.settle() catch e { return report_error(1, "{e}") }
 
   output = if options.json { report.as_json(statements) } else { report.tables(statements) }
-  io.with_stdout(add => add(output)) catch e {
-    return report_error(3, "the output is incomplete: {e}")
-  }
+
+  // A buffered print would let a closed pipe end the program silently, with another exit code.
+  io.write_stdout(output) catch e { return report_error(3, "the output is incomplete: {e}") }
 
   0
 }

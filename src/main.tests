@@ -1,5 +1,5 @@
 // These tests run the real main on a simulated machine.
-import server/scenarios { CommandResult, run_command }
+import server/scenarios { CommandResult, run_command, start_command }
 
 const example: Str = embed "../examples/pier-closure.json"
 const example_statement: Str = embed "../examples/pier-closure.txt"
@@ -62,6 +62,27 @@ test "a file that can't be read exits with 2" with scenarios {
   with_tool(() => {
     expect run_command("x")
       == CommandResult { exit_code: 2, stderr: "kiosk-relief: \"x\": no such file or folder\n" }
+  })
+}
+
+test "a wrong option exits with 2" with scenarios {
+  with_tool(() => {
+    expect run_command("--jsno in") == CommandResult {
+      exit_code: 2,
+      stderr: "kiosk-relief: unknown option --jsno. Did you mean --json? (see --help)\n",
+    }
+  })
+}
+
+test "statements that can't be written exit with 3" with scenarios {
+  arguments = each("", "--json")
+  with_tool(() => {
+    tool = start_command(arguments)
+    tool.close_output()
+    tool.type_text(example)
+    tool.close_input()
+    expect tool.wait_for_exit(1s) == 3
+    expect tool.stderr().starts_with("kiosk-relief: the output is incomplete: ")
   })
 }
 

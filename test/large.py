@@ -61,3 +61,10 @@ for number, statement in enumerate(statements):
     assert statement["months"][0]["traffic"] == gates_beyond * 20_000, statement["kiosk"]
     expected = 8000 * months_in_relief if number % PIERS == 0 else 0
     assert statement["total_credit"] == expected, statement["kiosk"]
+
+# The reader takes the first line and leaves, as `| head -1` does.
+with subprocess.Popen(command, stdout=subprocess.PIPE, stderr=subprocess.PIPE) as program:
+    assert program.stdout.readline() == b"kiosk 0\n"
+    program.stdout.close()
+    assert b"the output is incomplete" in program.stderr.read()
+    assert program.wait() == 3

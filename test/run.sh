@@ -30,5 +30,15 @@ expect_text err 'ends too soon'
 expect_exit 2 "$PROGRAM" missing
 expect_text err 'no such file or folder'
 
+# Statements that are lost mustn't look as if they were delivered.
+to_full_disk() { "$@" > /dev/full; }
+to_closed_output() { "$@" >&-; }
+for destination in to_full_disk to_closed_output; do
+  for format in "" --json; do
+    expect_exit 3 $destination "$PROGRAM" $format "$examples/pier-closure.json"
+    expect_text err 'the output is incomplete'
+  done
+done
+
 expect_exit 0 "$PROGRAM" --help
 expect_text out usage
