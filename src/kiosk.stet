@@ -191,6 +191,19 @@ pub fn Kiosk.settle(self, gates: [Gate]) -> List<Line> {
     }
   }
 
+  // A vendor never ends up paying more than they would with no relief clause, and never pays less
+  // than the minimum for a month in which they lost no passengers.
+  claim if succeeds {
+    every at, account in @accounts {
+      line = result[at]
+      kept = account.paid.units - line.settlement.credit.units + line.settlement.due.units
+      guaranteed = (account.minimum else @lease.minimum).units
+      (kept <= guaranteed
+          or kept * whole - whole / 2 <= account.sales.units * @lease.percent_of_sales.units)
+        and (kept >= guaranteed or line.traffic.actual < line.traffic.baseline)
+    }
+  }
+
   for at in 1..@accounts.size {
     previous = @accounts[at - 1].month
     next = @accounts[at].month

@@ -30,6 +30,18 @@ pub fn Terms.months_in_relief(self, lows: [Bool]) -> List<Bool> {
   claim result.size == lows.size
   claim every month in 0..lows.size { follows_terms(self, lows, result, month) }
 
+  // The airport never gives relief to a kiosk that hasn't had enough low months.
+  claim every month in 0..lows.size {
+    if result[month] {
+      lows[..month + 1].count(is_low => is_low) >= @months_to_start
+    }
+  }
+
+  // A vendor never loses relief in a low month, and never gains it in another.
+  claim every month in 1..lows.size {
+    if result[month] != result[month - 1] { result[month] == lows[month] }
+  }
+
   var in_relief = List<Bool>(), is_on = false
   var run = 0  // How many months in a row have counted toward a change.
   for month, is_low in lows {
