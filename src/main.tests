@@ -86,35 +86,120 @@ test "statements that can't be written exit with 3" with scenarios {
   })
 }
 
+// Expects the command to refuse `input`, with a message that has `reason` in it.
+fn expect_refusal(input: Str, reason: Str) {
+  outcome = run_command("", input: input)
+  expect outcome.exit_code == 1 and outcome.stdout == ""
+  expect outcome.stderr.contains(reason)
+}
+
 // Each row is an edit that spoils the example, and part of the message that refuses it.
-table Mistake      | from: Str              | to: Str                      | message: Str {
-  shares           | `"share": 75`          | `"share": 70`                | `"gates[1].routes": must have shares that add up to 100`
-  backward_detour  | `"through": "2026-03"` | `"through": "2026-02"`       | "ends before it begins"
-  overlap          | `"detours": [`         | `"detours": [{"from":"2026-01","routes":[{"via":[]}]},` | "must not overlap"
-  misspelled_field | `"detours"`            | `"detour"`                   | "Did you mean detours?"
-  misspelled_place | `["pier A"]`           | `["pier a"]`                 | `"pier a" isn't one of the places`
-  repeated_gate    | `"B1"`                 | `"A1"`                       | "gate A1 is listed twice"
-  missing_count    | `"2026-03": 0,`        | ""                           | "gate A1 has no passenger count for 2026-03"
-  repeated_count   | `"2026-03": 0`         | `"2026-02": 0`               | "appears twice"
-  negative_count   | `"2026-03": 0`         | `"2026-03": -4`              | "can't be negative"
-  negative_sales   | "2500"                 | "-2500"                      | `accounts[2].sales": can't be negative`
-  part_of_a_cent   | "2500"                 | "2500.005"                   | "at most 2 digits after the point"
-  missing_payment  | `, "paid": 8000`       | ""                           | `accounts[4].paid": is needed`
-  skipped_month    | `"month": "2026-06"`   | `"month": "2026-07"`         | "2026-07 follows 2026-05"
-  threshold        | `"threshold": 80`      | `"threshold": 180`           | "must be a percentage from 0 to 100"
-  empty_run        | `start": 2`            | `start": 0`                  | "must be at least 1"
-  late_baseline    | `"agreed": 50000`      | `"year_starting": "2025-06"` | "must end before 2026-01"
-  missing_baseline | `"agreed": 50000`      | `"year_starting": "2025-01"` | "count for 2025-01"
+table Mistake       | from: Str              | to: Str                          | message: Str {
+  shares            | `"share": 75`          | `"share": 70`                    | `"gates[1].routes": must have shares that add up to 100`
+  backward_detour   | `"through": "2026-03"` | `"through": "2026-02"`           | "ends before it begins"
+  overlap           | `"detours": [`         | `"detours": [{"from":"2026-01","routes":[{"via":[]}]},` | "must not overlap"
+  misspelled_field  | `"detours"`            | `"detour"`                       | "Did you mean detours?"
+  misspelled_place  | `["pier A"]`           | `["pier a"]`                     | `"pier a" isn't one of the places`
+  repeated_gate     | `"B1"`                 | `"A1"`                           | "gate A1 is listed twice"
+  misspelled_detour | `"bridge", "pier B"`   | `"brige", "pier B"`              | `gate B1: "brige" isn't one of the places`
+  on_no_route       | `["pier A"]`           | "[]"                             | "kiosk Pier A Coffee: no route passes it"
+  huge_count        | `"2026-01": 40000`     | `"2026-01": 9223372036854775807` | "too many passengers to count in 2026-01"
+  huge_total        | `"paid": 9000`         | `"paid": 90000000000000000`      | "kiosk Pier A Coffee: its total is too large"
+  respelled_month   | `"2026-03": 0`         | `"2026-03": 0, "2026-3": 9`      | "must be a year and month"
+  two_baselines     | `"agreed": 50000`      | `"agreed": 50000, "year_starting": "2025-01"` | "lease.baseline"
+  missing_count     | `"2026-03": 0,`        | ""                               | "gate A1 has no passenger count for 2026-03"
+  repeated_count    | `"2026-03": 0`         | `"2026-02": 0`                   | "appears twice"
+  negative_count    | `"2026-03": 0`         | `"2026-03": -4`                  | "can't be negative"
+  negative_sales    | "2500"                 | "-2500"                          | `accounts[2].sales": can't be negative`
+  part_of_a_cent    | "2500"                 | "2500.005"                       | "at most 2 digits after the point"
+  missing_payment   | `, "paid": 8000`       | ""                               | `accounts[4].paid": is needed`
+  skipped_month     | `"month": "2026-06"`   | `"month": "2026-07"`             | "2026-07 follows 2026-05"
+  threshold         | `"threshold": 80`      | `"threshold": 180`               | "must be a percentage from 0 to 100"
+  empty_run         | `start": 2`            | `start": 0`                      | "must be at least 1"
+  late_baseline     | `"agreed": 50000`      | `"year_starting": "2025-06"`     | "must end before 2026-01"
+  missing_baseline  | `"agreed": 50000`      | `"year_starting": "2025-01"`     | "count for 2025-01"
 }
 
 test "bad records exit with 1, say what's wrong, and print no statement" with scenarios {
   with_tool(
     () => for mistake in Mistake.all {
-      outcome = run_command("", input: example.replace(mistake.from, mistake.to))
-      expect outcome.exit_code == 1 and outcome.stdout == ""
-      expect outcome.stderr.contains(mistake.message)
+      expect_refusal(example.replace(mistake.from, mistake.to), mistake.message)
     }
   )
+}
+
+// Returns the example with the value at `path` replaced, or left out if `value` is none.
+fn example_with(path: Str, value: Str?) -> Text {
+  var tree = json.Tree.read_json(example) else panic("the example is JSON")
+  steps = path.split('.').list()
+  if value is some(text) {
+    expect tree.put_at(steps, json.Tree.read_json(text) else panic("the value is JSON"))
+  } else {
+    expect tree.remove_at(steps) is not none
+  }
+
+  tree.json()
+}
+
+// A default for any of these would turn a gap in the records into a wrong bill.
+const required_fields: List<Text> = [
+  "places", "gates", "kiosks",
+  "gates.1.name", "gates.1.routes", "gates.1.routes.1.via", "gates.1.passengers",
+  "gates.1.detours.0.from", "gates.1.detours.0.routes", "gates.1.detours.0.routes.0.via",
+  "kiosks.0.name", "kiosks.0.frontage", "kiosks.0.lease", "kiosks.0.accounts",
+  "kiosks.0.lease.minimum", "kiosks.0.lease.percent_of_sales", "kiosks.0.lease.baseline",
+  "kiosks.0.lease.relief", "kiosks.0.lease.relief.threshold",
+  "kiosks.0.lease.relief.months_to_start", "kiosks.0.lease.relief.months_to_stop",
+  "kiosks.0.accounts.2.month", "kiosks.0.accounts.2.sales", "kiosks.0.accounts.2.paid",
+]
+
+test "a required field that's missing or null is refused" with scenarios {
+  with_tool(() => {
+    for path in required_fields {
+      field = path.cut_last('.').1 else path
+      expect_refusal(example_with(path, none), "{field}\": is needed")
+      expect_refusal(example_with(path, "null"), "{field}\": ")
+    }
+
+    expect_refusal(example_with("gates.0.passengers.2026-03", "null"), "is null")
+  })
+}
+
+// Each row is a number in the records, a value at the end of its range, and one just beyond it.
+table Limit       | path: Str                               | last: Str | beyond: Str | message: Str {
+  count           | "gates.0.passengers.2026-01"            | "0"       | "-1"        | "can't be negative"
+  whole_count     | "gates.0.passengers.2026-01"            | "1"       | "1.5"       | "whole number"
+  agreed          | "kiosks.0.lease.baseline.agreed"        | "0"       | "-1"        | "can't be negative"
+  minimum         | "kiosks.0.lease.minimum"                | "0"       | "-0.01"     | "can't be negative"
+  low_percent     | "kiosks.0.lease.percent_of_sales"       | "0"       | "-0.01"     | "from 0 to 100"
+  high_percent    | "kiosks.0.lease.percent_of_sales"       | "100"     | "100.01"    | "from 0 to 100"
+  low_threshold   | "kiosks.0.lease.relief.threshold"       | "0"       | "-0.01"     | "from 0 to 100"
+  high_threshold  | "kiosks.0.lease.relief.threshold"       | "100"     | "100.01"    | "from 0 to 100"
+  months_to_start | "kiosks.0.lease.relief.months_to_start" | "1"       | "0"         | "at least 1"
+  months_to_stop  | "kiosks.0.lease.relief.months_to_stop"  | "1"       | "0"         | "at least 1"
+  sales           | "kiosks.0.accounts.2.sales"             | "0"       | "-0.01"     | "can't be negative"
+  paid            | "kiosks.0.accounts.2.paid"              | "0"       | "-0.01"     | "can't be negative"
+  own_minimum     | "kiosks.0.accounts.2.minimum"           | "0"       | "-0.01"     | "can't be negative"
+  low_share       | "gates.1.detours.0.routes.0.share"      | "100"     | "99.99"     | "add up to 100"
+  high_share      | "gates.1.routes.0.share"                | "75"      | "75.01"     | "add up to 100"
+}
+
+test "each number is accepted to the end of its range, and refused beyond it" with scenarios {
+  with_tool(
+    () => for limit in Limit.all {
+      expect run_command("", input: example_with(limit.path, limit.last)).exit_code == 0
+      expect_refusal(example_with(limit.path, limit.beyond), limit.message)
+    }
+  )
+}
+
+test "a kiosk that's listed twice is named, without its control codes" with scenarios {
+  tenant = json.parse(example.replace("Coffee", `\u001b[2J`)).at("kiosks").item(0).json()
+  with_tool(() => {
+    outcome = run_command("", input: example_with("kiosks", "[{tenant},{tenant}]"))
+    expect outcome.exit_code == 1 and outcome.stdout == ""
+    expect outcome.stderr.contains("[2J is listed twice") and not outcome.stderr.contains("\u{1b}")
+  })
 }
 
 test "a kiosk's name can't send control codes to the terminal" with scenarios {
