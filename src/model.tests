@@ -1,9 +1,11 @@
 // Compares the library with a slow model that follows each passenger, and calls none of its code.
+import json
 import random { Rng }
 import time { YearMonth }
 import ./airport { Airport }
 import ./kiosk { Account, Kiosk, Lease }
 import ./relief
+import ./report
 import ./traffic { Detour, Gate, Route, Routes }
 import ./units { Amount, Percentage }
 
@@ -103,7 +105,23 @@ fn model_traffic(gates: [Gate], frontage: [Text], month: YearMonth) -> Int {
 }
 
 // The amounts are in cents.
-data Outcome { lost: Int, in_relief: Bool, rent: Int, credit: Int, due: Int }
+data Outcome {
+  month: YearMonth,
+  traffic: Int,
+  baseline: Int,
+  lost: Int,
+  is_low: Bool,
+  in_relief: Bool,
+  sales: Int,
+  full_minimum: Int,
+  minimum: Int,
+  percentage_rent: Int,
+  rent: Int,
+  relief: Int,
+  paid: Int,
+  credit: Int,
+  due: Int,
+}
 
 fn model(gates: [Gate], tenant: Kiosk) -> List<Outcome> {
   terms = tenant.lease.relief
@@ -115,19 +133,32 @@ fn model(gates: [Gate], tenant: Kiosk) -> List<Outcome> {
       :year_starting(_) => model_traffic(gates, tenant.frontage, months[at % 12])
     }
 
-    history.add(if actual * 10_000 < baseline * terms.threshold.units { "L" } else { "." })
+    is_low = actual * 10_000 < baseline * terms.threshold.units
+    history.add(if is_low { "L" } else { "." })
     if history.ends_with("L".repeat(terms.months_to_start)) { in_relief = true }
     if history.ends_with(".".repeat(terms.months_to_stop)) { in_relief = false }
 
     lost = max(baseline - actual, 0)
-    var minimum = (account.minimum else tenant.lease.minimum).units
+    full_minimum = (account.minimum else tenant.lease.minimum).units
+    var minimum = full_minimum
     if in_relief and lost > 0 { minimum = nearest(minimum * (baseline - lost), baseline) }
-    rent = max(minimum, nearest(account.sales.units * tenant.lease.percent_of_sales.units, 10_000))
+    percentage_rent = nearest(account.sales.units * tenant.lease.percent_of_sales.units, 10_000)
+    rent = max(minimum, percentage_rent)
     overpaid = account.paid.units - rent
     outcomes.push(Outcome {
+      month: account.month,
+      traffic: actual,
+      baseline,
       lost,
+      is_low,
       in_relief,
+      sales: account.sales.units,
+      full_minimum,
+      minimum,
+      percentage_rent,
       rent,
+      relief: max(full_minimum - rent, 0),
+      paid: account.paid.units,
       credit: max(overpaid, 0),
       due: max(-overpaid, 0),
     })
@@ -141,15 +172,82 @@ test "the statements match the model" (seed: u64) {
   statements = records.settle()
   for at, tenant in records.kiosks {
     outcomes = statements[at].lines.map(line => Outcome {
+      month: line.month,
+      traffic: line.traffic.actual,
+      baseline: line.traffic.baseline,
       lost: line.traffic.lost(),
+      is_low: line.is_low,
       in_relief: line.in_relief,
+      sales: line.sales.units,
+      full_minimum: line.settlement.full_minimum.units,
+      minimum: line.settlement.minimum.units,
+      percentage_rent: line.settlement.percentage_rent.units,
       rent: line.settlement.rent.units,
+      relief: line.settlement.relief.units,
+      paid: line.settlement.paid.units,
       credit: line.settlement.credit.units,
       due: line.settlement.due.units,
     })
 
     expect outcomes == model(records.gates, tenant)
   }
+}
+
+// The generated amounts are too small to need commas.
+fn money(cents: Int) -> Text { "{cents / 100}.{(cents % 100).zero_pad(2)}" }
+
+fn yes_or_no(flag: Bool) -> Str {
+  if flag { "yes" } else { "no" }
+}
+
+// A kiosk's table, with one space between its columns.
+fn model_table(gates: [Gate], tenant: Kiosk) -> Text {
+  outcomes = model(gates, tenant)
+  var text = "{tenant.name}\n"
+  text.add("month traffic baseline lost low relief minimum of sales rent paid credit due\n")
+  for row in outcomes {
+    amounts = [row.minimum, row.percentage_rent, row.rent, row.paid, row.credit, row.due]
+    text.add("{row.month} {row.traffic} {row.baseline} {row.lost} ")
+    text.add("{yes_or_no(row.is_low)} {yes_or_no(row.in_relief)} {amounts.map(money).join(" ")}\n")
+  }
+
+  text + "total {money(outcomes.sum(row => row.credit))} {money(outcomes.sum(row => row.due))}\n"
+}
+
+test "the tables match the model" (seed: u64) {
+  records = any_airport(seed)
+  printed = report.tables(records.settle()).lines().map(line => line.words().list().join(" "))
+  expect printed
+    == records.kiosks
+      .map(tenant => model_table(records.gates, tenant))
+      .join("\n")
+      .lines()
+      .map(line => Text(line))
+}
+
+fn model_json(gates: [Gate], tenant: Kiosk) -> Text {
+  outcomes = model(gates, tenant)
+  rows = outcomes.map(row => """
+    \{"month":"{row.month}","traffic":{row.traffic},"baseline":{row.baseline},"lost":{row.lost},
+    "is_low":{row.is_low},"in_relief":{row.in_relief},"sales":{money(row.sales)},
+    "full_minimum":{money(row.full_minimum)},"minimum":{money(row.minimum)},
+    "percentage_rent":{money(row.percentage_rent)},"rent":{money(row.rent)},
+    "relief":{money(row.relief)},"paid":{money(row.paid)},"credit":{money(row.credit)},
+    "due":{money(row.due)}}
+    """)
+
+  """
+    \{"kiosk":"{tenant.name}","months":[{rows.join(",")}],
+    "total_credit":{money(outcomes.sum(row => row.credit))},
+    "total_due":{money(outcomes.sum(row => row.due))}}
+    """
+}
+
+test "the JSON matches the model, for records that were read from JSON" (seed: u64) {
+  records = any_airport(seed)
+  printed = report.as_json(json.decode_strict<Airport>(json.encode(records)).settle())
+  expected = records.kiosks.map(tenant => model_json(records.gates, tenant)).join(",")
+  expect printed.replace(" ", "").replace("\n", "") == "[{expected}]".replace("\n", "")
 }
 
 test "the generated airports often start relief and stop it again" {
