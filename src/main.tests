@@ -15,6 +15,13 @@ test "the example is settled, from a file or from standard input" with scenarios
   })
 }
 
+test "a large debt is printed with commas, in its month and in the total" with scenarios {
+  with_tool(() => {
+    lines = run_command("", input: example.replace(`"paid": 8000`, `"paid": 0`)).stdout.lines()
+    expect lines[6].ends_with(" 8,460.00") and lines[8].ends_with(" 11,940.00  8,460.00")
+  })
+}
+
 test "--json gives every figure of a month" with scenarios {
   april = `{"month":"2026-04","traffic":27500,"baseline":50000,"lost":22500,"is_low":true,`
     + `"in_relief":true,"sales":48000.00,"full_minimum":9000.00,"minimum":4950.00,`
