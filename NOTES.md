@@ -15,6 +15,9 @@ SPEC.md is silent on these. Each has the answer that the program gives today.
    holds in every month of relief, including those in which traffic is recovering.
 5. **Does the cause of a loss matter?** No. Counts by gate can't tell a closure from a quiet month.
 6. **Is the minimum monthly or yearly?** Monthly. Each month is settled alone, with no yearly true-up.
+7. **Should a gate that's left out altogether be caught?** The records have no second list of gates
+   to check against, so it's only refused if that leaves a kiosk on no route. Otherwise, against an
+   agreed baseline, its passengers look lost, which falls short of rule 6 below.
 
 ## Rules that must always hold
 1. A passenger counts at most once for each kiosk, however often their walk passes it.
@@ -39,5 +42,6 @@ SPEC.md is silent on these. Each has the answer that the program gives today.
   another's debt.
 - Sales and payments can't be negative.
 - Names are compared exactly, including their case. A JSON field that isn't known is refused.
-- A kiosk that no route or detour passes is refused, since its gates were probably left out.
+- A kiosk that no route or detour passes is refused, since its gates were probably left out. One
+  place of its frontage is enough, on any route or detour, whatever its share or its dates.
 - If any record is refused, no kiosk gets a statement.

@@ -25,8 +25,8 @@ Relief starts in March, the second low month. In April the minimum falls to 4,95
 stops at the 5,760 that's owed on sales. In May the vendor paid too little, and still owes 460.
 
 With no file it reads standard input, and `--json` prints JSON. It exits with 1 if it refuses the
-records, 2 for a wrong option or a file that it can't read, and 3 if it can't write. An airport of
-250 gates and 400 kiosks takes about 5 seconds for 20 years.
+records, 2 for a wrong option or a file that it can't read, and 3 if it can't write, even to a pipe
+that was closed early. An airport of 250 gates and 400 kiosks takes about 5 seconds for 20 years.
 
 ## The records
 [examples/pier-closure.json](examples/pier-closure.json) shows the layout. Months are written as
@@ -70,9 +70,19 @@ In src/, `traffic` counts passengers, `relief` finds the months of relief, `rent
 `kiosk` joins those for a lease, and `airport` checks the records and settles every kiosk.
 
 ## What's proved
-For every set of statements that `Airport.settle` returns:
+**Which records are accepted.** `Airport.settle` never overflows or panics, and it returns
+statements if and only if all of these hold:
+- No gate or kiosk is listed twice.
+- Every place on a route, a detour or a frontage is in `places`, and some route or detour passes at
+  least one place of each kiosk's frontage.
+- Each kiosk's accounts are for consecutive months, and begin after its baseline year if it has one.
+- Every gate has a count for each of those months, and for the baseline months that they're compared
+  with.
+- A month's traffic, and a kiosk's total credit and total due in cents, each fit in 63 bits.
+
+**What the statements say.** For every set that `Airport.settle` returns:
 - A kiosk's traffic counts each route that passes it once, and is never more than the gates' total.
-  No gate or kiosk was listed twice, and no missing count was taken for 0.
+  A detour replaces a gate's routes in just the months from its first through its last.
 - Relief starts and stops in just the months that complete the lease's runs of consecutive months.
 - The rent is never below the percentage of sales, rounded to the nearest cent.
 - The minimum falls only in a month of relief, and by the share of traffic that was lost. Relief
@@ -80,11 +90,23 @@ For every set of statements that `Airport.settle` returns:
 - The credit is exactly what was paid above the rent, and never more than was paid. The totals are
   the sums of the months.
 
-`Airport.settle` is also proved never to overflow or panic.
+**What the command does with them.**
+- It settles the records that it decoded, and writes their statements in the form that was asked
+  for. If it refuses the records, it writes no statement and exits with 1.
+- Once its options are accepted, it exits with 0 just when the statements were written. If writing
+  them fails, it exits with 3.
+- The JSON reads back as the statements, with every kiosk, month and figure in its place.
+
+**Where the proofs stop.** They take the records as true. A gate that's left out altogether, a wrong
+count, or one listed place written for another can still look like lost traffic. They're about
+`Airport.settle`: calling `Kiosk.settle` directly skips the checks on places and repeated names.
+They don't show that reading or printing never panics.
 
 **Checked at run time,** as a record is read or built: the ranges of numbers, that shares add up to
-100, and that detours don't overlap.
+100, that a detour doesn't end before it begins, and that detours don't overlap. That last check is
+proved to refuse just the detours that share a month.
 
-**Only tested:** that good records are accepted, which months a detour covers, the refusal of unknown
-places and of a kiosk that no route passes, reading JSON, and the printed output. The whole
-calculation is also compared with a slow model that follows each passenger.
+**Only tested:** reading the JSON, including the refusal of missing and unknown fields; which problem
+a refusal names, and its wording; exit code 2; the tables; and the spelling of the JSON's field names
+and numbers. Every figure is also compared with a slow model that follows each passenger, in the
+library's result, the tables and the JSON.
