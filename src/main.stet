@@ -37,6 +37,9 @@ fn main() -> u8 {
     }
   }
 
+  // Nothing else is printed, apart from the help.
+  claim never uses Stdout except [io.write_stdout, cli.read, cli.report]
+
   options = cli.read<Options>("kiosk-relief") catch e { return cli.report(e) }
   input = io.reader_or_stdin(options.file?.path()).read_all() catch e {
     return report_error(2, "{e}")
