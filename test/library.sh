@@ -1,0 +1,32 @@
+#!/bin/sh
+# Tests the library as its callers see it. It runs in an empty folder.
+set -eu
+
+project=$(dirname "$0")/..
+
+mkdir src
+cp "$project"/src/*.stet src
+head -n 1 "$project/package.stet" > package.stet
+
+# Expects the compiler to keep a caller from using `call`, which would skip the records' checks.
+expect_hidden() {
+  cat > misuse.stet <<END
+import io
+import json
+import ./src/airport { Airport }
+
+fn main() {
+  records = json.decode_strict<Airport>(io.read_stdin())
+  tenant = records.kiosks[0]
+  twice = records.gates + records.gates
+  Console.print("{$1}")
+}
+END
+  if stet check misuse.stet > out 2>&1 || ! grep -q not-listed out; then
+    echo "expected $1 to be hidden from callers, but got: $(cat out)"
+    exit 1
+  fi
+}
+
+expect_hidden 'tenant.settle(twice)[0].traffic.actual'
+expect_hidden 'tenant.traffic_in(twice, tenant.accounts[0].month).actual'
