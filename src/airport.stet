@@ -4,7 +4,7 @@ must not panic
 import json { Json }
 import ./kiosk { Kiosk, Line, has_sound_accounts }
 import ./traffic { Gate }
-import ./units { Amount, Money }
+import ./units { Amount, Money, are_distinct }
 
 pub data Airport {
   // Every name that a route or a frontage may use. A misspelled one would look like lost traffic.
@@ -39,12 +39,6 @@ Problem is Shown {
       :bad_accounts(name, problem) => "kiosk {name}: {problem}"
       :total_too_large(name) => "kiosk {name}: its total is too large"
     }
-  }
-}
-
-spec fn are_distinct(names: [Text]) -> Bool {
-  every i in 0..names.size {
-    every j in 0..i { names[i] != names[j] }
   }
 }
 

@@ -2,7 +2,7 @@
 must not panic
 
 import time { YearMonth }
-import ./units { Passengers, Percent, is_nearest, whole }
+import ./units { Passengers, Percent, are_distinct, is_nearest, whole }
 
 // One whole walk, and the share of a gate's passengers who take it.
 pub data Route { share: Percent = 100, via: List<Text> }
@@ -117,6 +117,9 @@ pub spec fn is_countable(gates: [Gate], frontage: [Text], month: YearMonth) -> B
 // Returns how many passengers walked past at least one of the places in `frontage`, to the nearest
 // whole passenger.
 pub fn footfall(gates: [Gate], frontage: [Text], month: YearMonth) -> Passengers {
+  // The passengers of a gate that was listed twice would count twice.
+  proved require are_distinct(gates.map(gate => gate.name))
+
   claim succeeds == is_countable(gates, frontage, month)
   claim if succeeds { is_footfall(result, gates, frontage, month) }
 

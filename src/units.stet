@@ -29,3 +29,9 @@ expect Traffic { actual: 130, baseline: 100 }.lost() == 0
 pub spec fn is_nearest(rounded: Int, numerator: Int, denominator: Int) -> Bool {
   -denominator < 2 * (rounded * denominator - numerator) <= denominator
 }
+
+pub spec fn are_distinct(names: [Text]) -> Bool {
+  every i in 0..names.size {
+    every j in 0..i { names[i] != names[j] }
+  }
+}
