@@ -98,8 +98,7 @@ statements if and only if all of these hold:
 - The JSON reads back as the statements, with every kiosk, month and figure in its place.
 
 **Where the proofs stop.** They take the records as true. A gate that's left out altogether, a wrong
-count, or one listed place written for another can still look like lost traffic. They're about
-`Airport.settle`: calling `Kiosk.settle` directly skips the checks on places and repeated names.
+count, or one listed place written for another can still look like lost traffic.
 They don't show that reading or printing never panics.
 
 **Checked at run time,** as a record is read or built: the ranges of numbers, that shares add up to

@@ -154,6 +154,8 @@ fn Airport.check_places(self) {
 }
 
 fn statement_for(tenant: Kiosk, gates: [Gate]) -> Statement {
+  proved require are_distinct(gates.map(gate => gate.name))
+
   name = tenant.name
   lines = tenant.settle(gates) catch e {
     match e {

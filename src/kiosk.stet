@@ -5,7 +5,7 @@ import time { YearMonth }
 import ./relief
 import ./rent { Settlement }
 import ./traffic { Gate, footfall, is_countable, is_footfall }
-import ./units { Money, Passengers, Percent, Traffic, is_nearest, whole }
+import ./units { Money, Passengers, Percent, Traffic, are_distinct, is_nearest, whole }
 
 // The traffic that the lease assumed.
 pub type Baseline =
@@ -98,7 +98,9 @@ spec fn is_measurable(kiosk: Kiosk, gates: [Gate], month: YearMonth) -> Bool {
   }
 }
 
-pub fn Kiosk.traffic_in(self, gates: [Gate], month: YearMonth) -> Traffic {
+internal fn Kiosk.traffic_in(self, gates: [Gate], month: YearMonth) -> Traffic {
+  proved require are_distinct(gates.map(gate => gate.name))
+
   claim succeeds == is_measurable(self, gates, month)
   claim if succeeds { is_traffic_of(self, gates, month, result) }
 
@@ -155,7 +157,10 @@ pub spec fn has_sound_accounts(kiosk: Kiosk, gates: [Gate]) -> Bool {
 }
 
 // Returns a line for each of the kiosk's accounts. It has no relief before the first of them.
-pub fn Kiosk.settle(self, gates: [Gate]) -> List<Line> {
+// Callers outside the library use `Airport.settle`, which checks the names and places first.
+internal fn Kiosk.settle(self, gates: [Gate]) -> List<Line> {
+  proved require are_distinct(gates.map(gate => gate.name))
+
   claim succeeds == has_sound_accounts(self, gates)
   claim if succeeds {
     result.size == @accounts.size and every at, line in result {

@@ -22,7 +22,7 @@ fn main() {
   Console.print("{$1}")
 }
 END
-  if stet check misuse.stet > out 2>&1 || ! grep -q not-listed out; then
+  if stet check misuse.stet > out 2>&1 || ! grep -q not-public out; then
     echo "expected $1 to be hidden from callers, but got: $(cat out)"
     exit 1
   fi
