@@ -1,19 +1,19 @@
 #!/bin/sh
-# Tests the library as its callers see it. It runs in an empty folder.
+# Tests the library as another project sees it. It runs in an empty folder.
 set -eu
 
 project=$(dirname "$0")/..
 
 mkdir src
-cp "$project"/src/*.stet src
 head -n 1 "$project/package.stet" > package.stet
+stet add "$project" airport/kiosk_relief
 
 # Expects the compiler to keep a caller from using `call`, which would skip the records' checks.
 expect_hidden() {
   cat > misuse.stet <<END
 import io
 import json
-import ./src/airport { Airport }
+import airport/kiosk_relief { Airport }
 
 fn main() {
   records = json.decode_strict<Airport>(io.read_stdin())
