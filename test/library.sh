@@ -8,6 +8,58 @@ mkdir src
 head -n 1 "$project/package.stet" > package.stet
 stet add "$project" airport/kiosk_relief
 
+# The sample in README.md works as it's written.
+sed -n '/^```stet$/,/^```$/p' "$project/README.md" | grep -v '^```' > sample.stet
+stet run sample.stet < "$project/examples/pier-closure.json" > out
+diff - out <<'END'
+Pier A Coffee 2026-01: 0.00
+Pier A Coffee 2026-02: 0.00
+Pier A Coffee 2026-03: 8700.00
+Pier A Coffee 2026-04: 3240.00
+Pier A Coffee 2026-05: 0.00
+Pier A Coffee 2026-06: 0.00
+END
+
+# A caller can build every kind of record, read a statement, and tell one refusal from another.
+cat > caller.stet <<'END'
+import time { YearMonth }
+import airport/kiosk_relief { Account, Airport, Detour, Gate, Kiosk, Lease, ReliefTerms, Route }
+
+fn main() {
+  may = YearMonth { year: 2026, month: 5 }
+  split = [Route { share: 40, via: ["hall"] }, Route { share: 60, via: ["bridge"] }]
+  gate = Gate {
+    name: "A1",
+    routes: [Route { via: ["hall"] }],
+    detours: [Detour { from: may, routes: copy split }],
+    passengers: Map.of_pairs([(may, 100)]),
+  }
+
+  relief = ReliefTerms { threshold: 80, months_to_start: 1, months_to_stop: 1 }
+  tenant = Kiosk {
+    name: "Coffee",
+    frontage: ["hall"],
+    lease: Lease { minimum: 1_000, percent_of_sales: 10, baseline: :agreed(100), relief },
+    accounts: [Account { month: may, sales: 2_000, paid: 1_000 }],
+  }
+
+  var records = Airport { places: ["hall", "bridge"], gates: [gate], kiosks: [tenant] }
+  line = records.settle()[0].lines[0]
+  Console.print("lost {line.traffic.lost()}, credit {line.settlement.credit}")
+
+  records.gates[0].passengers.clear()
+  _ = records.settle() catch e {
+    if e is :bad_traffic(_, :no_count(name, month)) { Console.print("{name} lacks {month}") }
+    return
+  }
+}
+END
+stet run caller.stet > out
+diff - out <<'END'
+lost 60, credit 600.00
+A1 lacks 2026-05
+END
+
 # Expects the compiler to keep a caller from using `call`, which would skip the records' checks.
 expect_hidden() {
   cat > misuse.stet <<END
