@@ -49,12 +49,14 @@ In a month of relief, the minimum is multiplied by traffic / baseline, if that's
 
 ## The library
 Build an `Airport` from the same fields, or decode one, and call `settle`. It uses no files or
-clock, and fails with an `airport.Problem` if the records don't fit together. From a file in src/:
+clock, and fails with a `Problem` if the records don't fit together.
+[kiosk_relief.stet](kiosk_relief.stet) lists the types. In your own project, run
+`stet add THIS_FOLDER airport/kiosk_relief`, and then write:
 
 ```stet
 import io
 import json
-import ./airport { Airport }
+import airport/kiosk_relief { Airport }
 
 fn main() {
   records = json.decode_strict<Airport>(io.read_stdin())

@@ -61,7 +61,7 @@ pub spec fn is_sound(airport: Airport) -> Bool {
 }
 
 // Returns a statement for each kiosk, in order.
-pub fn Airport.settle(self) -> List<Statement> {
+pub fn Airport.settle(self) -> List<Statement> fails Problem {
   claim succeeds == is_sound(self)
   claim if succeeds {
     result.size == @kiosks.size and every at, statement in result {
