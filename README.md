@@ -26,7 +26,8 @@ stops at the 5,760 that's owed on sales. In May the vendor paid too little, and 
 
 With no file it reads standard input, and `--json` prints JSON. It exits with 1 if it refuses the
 records, 2 for a wrong option or a file that it can't read, and 3 if it can't write, even to a pipe
-that was closed early. An airport of 250 gates and 400 kiosks takes about 5 seconds for 20 years.
+that was closed early. An airport of 250 gates and 400 kiosks takes about a second for 20 years.
+Many detours slow it down: with one for every gate in every month, it takes about 12 seconds.
 
 ## The records
 [examples/pier-closure.json](examples/pier-closure.json) shows the layout. Months are written as

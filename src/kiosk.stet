@@ -4,7 +4,7 @@ must not panic
 import time { YearMonth }
 import ./relief
 import ./rent { Settlement }
-import ./traffic { Gate, footfall, is_countable, is_footfall }
+import ./traffic { Catchment, Gate, is_countable, is_footfall }
 import ./units { Money, Passengers, Percent, Traffic, are_distinct, is_nearest, whole }
 
 // The traffic that the lease assumed.
@@ -98,18 +98,18 @@ spec fn is_measurable(kiosk: Kiosk, gates: [Gate], month: YearMonth) -> Bool {
   }
 }
 
-internal fn Kiosk.traffic_in(self, gates: [Gate], month: YearMonth) -> Traffic {
-  proved require are_distinct(gates.map(gate => gate.name))
+fn Kiosk.traffic_in(self, catchment: Catchment, month: YearMonth) -> Traffic {
+  proved require catchment.frontage == @frontage
 
-  claim succeeds == is_measurable(self, gates, month)
-  claim if succeeds { is_traffic_of(self, gates, month, result) }
+  claim succeeds == is_measurable(self, catchment.gates, month)
+  claim if succeeds { is_traffic_of(self, catchment.gates, month, result) }
 
   baseline = match @lease.baseline {
-    :year_starting(start) => footfall(gates, @frontage, baseline_month(start, month))
+    :year_starting(start) => catchment.footfall(baseline_month(start, month))
     :agreed(passengers) => passengers
   }
 
-  Traffic { actual: footfall(gates, @frontage, month), baseline }
+  Traffic { actual: catchment.footfall(month), baseline }
 }
 
 // Says that a line's amounts come from this account and this lease. Settlement's own claims then
@@ -215,7 +215,8 @@ internal fn Kiosk.settle(self, gates: [Gate]) -> List<Line> {
     if previous.months_until(next) != 1 { fail Problem.not_consecutive(previous, next) }
   }
 
-  traffic = @accounts.map(account => @traffic_in(gates, account.month))
+  catchment = Catchment(gates, @frontage)
+  traffic = @accounts.map(account => @traffic_in(catchment, account.month))
   lows = traffic.map(each => @lease.relief.is_low(each))
   in_relief = @lease.relief.months_in_relief(lows)
   List.filled_by(

@@ -53,18 +53,15 @@ pub data Gate {
   passengers: Map<YearMonth, Passengers>,
 }
 
-fn Gate.routes_in(self, month: YearMonth) -> read Routes {
+spec fn Gate.routes_in(self, month: YearMonth) -> [Route] {
   claim every detour in @detours {
     if is_during(detour, month) { result == detour.routes }
   }
 
   claim if not @detours.any(detour => is_during(detour, month)) { result == @routes }
 
-  for detour in @detours {
-    if detour.covers(month) { return detour.routes }
-  }
-
-  @routes
+  at = @detours.find_where(detour => is_during(detour, month)) else return @routes
+  @detours[at].routes
 }
 
 pub type Problem = no_count(gate: Text, month: YearMonth) | too_many_passengers(month: YearMonth)
@@ -114,24 +111,72 @@ pub spec fn is_countable(gates: [Gate], frontage: [Text], month: YearMonth) -> B
     and exact_footfall(gates, frontage, month) < Int.max_value() * whole + whole / 2
 }
 
-// Returns how many passengers walked past at least one of the places in `frontage`, to the nearest
-// whole passenger.
-pub fn footfall(gates: [Gate], frontage: [Text], month: YearMonth) -> Passengers {
+// What `share_passing` gives for a gate's usual routes, and for each of its detours.
+data Shares { usual: Int, on_detours: List<Int> }
+
+spec fn are_shares_of(shares: Shares, gate: Gate, frontage: [Text]) -> Bool {
+  shares.usual == share_of(gate.routes, frontage)
+    and 0 <= shares.usual <= whole
+    and shares.on_detours.size == gate.detours.size
+    and every at, share in shares.on_detours {
+      share == share_of(gate.detours[at].routes, frontage) and 0 <= share <= whole
+    }
+}
+
+fn Gate.shares_passing(self, frontage: [Text]) -> Shares {
+  claim are_shares_of(result, self, frontage)
+
+  Shares {
+    usual: share_passing(@routes, frontage),
+    on_detours: @detours.map(detour => share_passing(detour.routes, frontage)),
+  }
+}
+
+// The gates, and the shares of their passengers who pass one kiosk's frontage. Searching the routes
+// is slow, so it's done once here, and not for every month.
+pub type Catchment {
+  pub readonly gates: [Gate],
+  pub readonly frontage: [Text],
+  shares: List<Shares>,
+}
+  claim @shares.size == @gates.size
+    and every at, gate in @gates { are_shares_of(@shares[at], gate, @frontage) }
+
+pub fn Catchment.new(gates: [Gate], frontage: [Text]) -> Catchment {
   // The passengers of a gate that was listed twice would count twice.
   proved require are_distinct(gates.map(gate => gate.name))
 
-  claim succeeds == is_countable(gates, frontage, month)
-  claim if succeeds { is_footfall(result, gates, frontage, month) }
+  claim identical(result.gates, gates) and result.frontage == frontage
+
+  Catchment { gates, frontage, shares: gates.map(gate => gate.shares_passing(frontage)) }
+}
+
+// Returns how many passengers walked past at least one place of the frontage, to the nearest whole
+// passenger.
+pub fn Catchment.footfall(self, month: YearMonth) -> Passengers {
+  claim succeeds == is_countable(@gates, @frontage, month)
+  claim if succeeds { is_footfall(result, @gates, @frontage, month) }
 
   var total: i128 = 0
-  for at, gate in gates {
-    invariant total == exact_footfall(gates[..at], frontage, month)
-    invariant 0 <= total <= whole * gates[..at].sum(each => count_of(each, month))
+  for at, gate in @gates {
+    invariant total == exact_footfall(@gates[..at], @frontage, month)
+    invariant 0 <= total <= whole * @gates[..at].sum(each => count_of(each, month))
     invariant total <= at * Int.max_value() * whole
 
     count = gate.passengers.get(month) else fail Problem.no_count(gate.name, month)
-    total += i128(count) * share_passing(gate.routes_in(month), frontage)
+    total += i128(count) * @share_in(at, month)
   }
 
   Passengers.of((total + whole / 2) / whole) else fail Problem.too_many_passengers(month)
+}
+
+fn Catchment.share_in(self, gate: Size, month: YearMonth) -> Int {
+  require gate < @gates.size
+
+  claim result == share_of(@gates[gate].routes_in(month), @frontage)
+  claim 0 <= result <= whole
+
+  shares = @shares[gate]
+  at = @gates[gate].detours.find_where(detour => detour.covers(month)) else return shares.usual
+  shares.on_detours[at]
 }

@@ -4,6 +4,10 @@ fn gate(count: Passengers, take routes: Routes) -> Gate {
   Gate { name: "A1", routes, passengers: Map.of_pairs([(january, count)]) }
 }
 
+fn footfall(gates: [Gate], frontage: [Text], month: YearMonth) -> Passengers {
+  Catchment(gates, frontage).footfall(month)
+}
+
 test "a kiosk sees the passengers of each gate whose route passes it" {
   gates = [
     gate(100, [Route { via: ["hall", "pier A"] }]),
