@@ -42,3 +42,5 @@ done
 
 expect_exit 0 "$PROGRAM" --help
 expect_text out usage
+expect_exit 3 to_full_disk "$PROGRAM" --help
+expect_text err 'the output is incomplete'
