@@ -37,8 +37,9 @@ fn main() -> u8 {
     }
   }
 
-  // Nothing else is printed, apart from the help.
-  claim never uses Stdout except [io.write_stdout, cli.read, cli.report]
+  // Nothing is printed in a way that can't report a failure. Only the help could get past that.
+  claim never uses Stdout except [io.write_stdout, cli.read]
+  claim before cli.read<Options>(_, _, _, _, prints_help) { not prints_help }
 
   options = cli.read<Options>("kiosk-relief") catch e { return cli.report(e) }
   input = io.reader_or_stdin(options.file?.path()).read_all() catch e {
