@@ -18,6 +18,13 @@ fn report_error(exit_code: u8, message: Str) -> u8 {
   io.report(exit_code, "kiosk-relief: {system.unquoted_line(message)}")
 }
 
+// Writes `output`, and returns the exit code. A buffered print would let a closed pipe or a full
+// disk end the program with another one.
+fn deliver(output: Str) -> u8 {
+  io.write_stdout(output) catch e { return report_error(3, "the output is incomplete: {e}") }
+  0
+}
+
 fn main() -> u8 {
   claim if io.write_stdout failed _ { result == 3 }
   claim if json.decode_strict<Airport> failed _ or Airport.settle failed _ { result == 1 }
@@ -30,7 +37,7 @@ fn main() -> u8 {
 
   claim io.write_stdout.calls.size <= 1
   claim before io.write_stdout(bytes) {
-    any cli.read<Options>(_, _, _, _, _) returned asked {
+    cli.read<Options> failed _ or any cli.read<Options>(_, _, _, _, _) returned asked {
       any Airport.settle(_) returned settled {
         bytes == (if asked.json { report.as_json(settled) } else { report.tables(settled) }).bytes
       }
@@ -41,7 +48,11 @@ fn main() -> u8 {
   claim never uses Stdout except [io.write_stdout, cli.read]
   claim before cli.read<Options>(_, _, _, _, prints_help) { not prints_help }
 
-  options = cli.read<Options>("kiosk-relief") catch e { return cli.report(e) }
+  options = cli.read<Options>("kiosk-relief", prints_help: false) catch e {
+    if e.reason is :help { return deliver(e.help.map(line => "{line}\n").join("")) }
+    return report_error(2, "{e} (see --help)")
+  }
+
   input = io.reader_or_stdin(options.file?.path()).read_all() catch e {
     return report_error(2, "{e}")
   }
@@ -50,10 +61,5 @@ fn main() -> u8 {
   records = json.decode_strict<Airport>(input) catch e { return report_error(1, "{e}") }
   statements = records.settle() catch e { return report_error(1, "{e}") }
 
-  output = if options.json { report.as_json(statements) } else { report.tables(statements) }
-
-  // A buffered print would let a closed pipe end the program silently, with another exit code.
-  io.write_stdout(output) catch e { return report_error(3, "the output is incomplete: {e}") }
-
-  0
+  deliver(if options.json { report.as_json(statements) } else { report.tables(statements) })
 }
