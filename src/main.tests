@@ -200,6 +200,18 @@ test "each number is accepted to the end of its range, and refused beyond it" wi
   )
 }
 
+test "a bad count's month, or an unknown field, is named without its control codes" with scenarios {
+  with_tool(() => {
+    for bad in ["-4", "1.5", "null"] {
+      expect_refusal(example_with("gates.1.passengers.2026-04", bad), "passengers.2026-04")
+    }
+
+    outcome = run_command("", input: example.replace(`"detours"`, `"closures\u001b[2J"`))
+    expect outcome.exit_code == 1 and outcome.stdout == ""
+    expect outcome.stderr.contains("gates[1].closures") and not outcome.stderr.contains("\u{1b}")
+  })
+}
+
 test "a kiosk that's listed twice is named, without its control codes" with scenarios {
   tenant = json.parse(example.replace("Coffee", `\u001b[2J`)).at("kiosks").item(0).json()
   with_tool(() => {
