@@ -58,7 +58,10 @@ fn main() -> u8 {
   }
 
   // A misspelled field mustn't be skipped, since a detour or a minimum would go with it.
-  records = json.decode_strict<Airport>(input) catch e { return report_error(1, "{e}") }
+  records = json.decode_strict<Airport>(input) catch e {
+    return report_error(1, e.public_message())
+  }
+
   statements = records.settle() catch e { return report_error(1, "{e}") }
 
   deliver(if options.json { report.as_json(statements) } else { report.tables(statements) })
