@@ -30,7 +30,18 @@ fn main() -> u8 {
   claim if json.decode_strict<Airport> failed _ or Airport.settle failed _ { result == 1 }
   claim if cli.read<Options> returned _ { (result == 0) == (io.write_stdout returned _) }
 
+  // It never gives up partway, unless a step fails.
+  claim after cli.read<Options>(_, _, _, _, _) returned _ { io.reader_or_stdin called }
+  claim after io.reader_or_stdin(_) returned _ { io.Reader.read_all called }
+  claim after io.Reader.read_all(_, _) returned _ { json.decode_strict<Airport> called }
+  claim after json.decode_strict<Airport>(_, _, _) returned _ { Airport.settle called }
+  claim after Airport.settle(_) returned _ { io.write_stdout called }
+
   // It settles the records as they were read, and writes their statements once, as it was asked to.
+  claim before json.decode_strict<Airport>(source, _, _) {
+    last io.Reader.read_all returned input and source == input
+  }
+
   claim before Airport.settle(airport) {
     last json.decode_strict<Airport> returned decoded and identical(decoded, airport)
   }
