@@ -24,6 +24,9 @@ pub type Settlement {
 pub fn percentage_rent(sales: Money, rate: Percent) -> Money {
   claim is_nearest(result.units, sales.units * rate.units, whole)
 
+  // The claims share `whole` with the code, so this one pins its scale.
+  claim if rate == 100 { result == sales }
+
   sales.mul_div(rate.units, whole, :half_up) else never
 }
 
