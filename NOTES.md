@@ -16,8 +16,26 @@ SPEC.md is silent on these. Each has the answer that the program gives today.
 5. **Does the cause of a loss matter?** No. Counts by gate can't tell a closure from a quiet month.
 6. **Is the minimum monthly or yearly?** Monthly. Each month is settled alone, with no yearly true-up.
 7. **Should a gate that's left out altogether be caught?** The records have no second list of gates
-   to check against, so it's only refused if that leaves a kiosk on no route. Otherwise, against an
-   agreed baseline, its passengers look lost, which falls short of rule 6 below.
+   to check against, so it's only refused if that leaves a kiosk on no route. Otherwise the credit is
+   wrong, against either kind of baseline, which falls short of rule 6 below. Leaving out a busy
+   gate gives too much relief, and leaving out a closed one can hide the loss. Catching it would
+   need each lease to list its gates.
+8. **Is a kiosk on a route if nobody takes that route?** Yes. A route with a share of 0 is enough,
+   and so is a detour outside its months. The kiosk then has no traffic, and can get full relief
+   against an agreed baseline. Refusing it would also refuse a corridor that really was closed
+   throughout.
+9. **Does a month whose baseline is 0 count toward recovery?** Yes, since it isn't low. So if a pier
+   was shut for part of its baseline year, those months can end relief while it's still closed, and
+   a new run has to start it again. They could be skipped instead.
+10. **Do the months before a kiosk's first account count toward a run?** No, even if the gates have
+    counts for them. To settle a later month, give the accounts from before the traffic fell, or
+    relief starts late with no warning. The lease could give its first month instead.
+11. **Is a connecting passenger one passenger?** Someone who's in the counts of both an arrival gate
+    and a departure gate is two, since counts by gate can't tell. For rule 1 below, the counts have
+    to put each passenger at one gate.
+12. **Are "A1" and "a1 " the same gate?** No. Names are compared exactly, so a gate that's repeated
+    in another spelling is counted twice, and a kiosk is credited twice. Names that differ only in
+    case or outer spaces could be refused instead.
 
 ## Rules that must always hold
 1. A passenger counts at most once for each kiosk, however often their walk passes it.
@@ -30,10 +48,6 @@ SPEC.md is silent on these. Each has the answer that the program gives today.
 6. A missing or contradictory record is refused. It's never read as lost traffic.
 
 ## Other rules
-- A kiosk has no relief, and no run under way, before its first account. To settle a later month,
-  give the accounts from before the traffic fell.
-- The counts are taken to put each passenger at one gate. Someone who's in the counts of both an
-  arrival gate and a departure gate is two passengers.
 - A month's traffic is rounded once, to the nearest passenger, and that's the figure that is compared
   with the threshold. Money is rounded to the nearest cent. Halves go up.
 - A month whose baseline is 0 isn't low, and keeps its full minimum.
@@ -41,7 +55,8 @@ SPEC.md is silent on these. Each has the answer that the program gives today.
 - An overpayment is credited even in a month without relief. One month's credit isn't set against
   another's debt.
 - Sales and payments can't be negative.
-- Names are compared exactly, including their case. A JSON field that isn't known is refused.
+- A month's own `minimum` is for that month alone, so after a rise each later month needs one too.
+- A JSON field that isn't known is refused.
 - A kiosk that no route or detour passes is refused, since its gates were probably left out. One
-  place of its frontage is enough, on any route or detour, whatever its share or its dates.
+  place of its frontage is enough.
 - If any record is refused, no kiosk gets a statement.

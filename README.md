@@ -94,21 +94,23 @@ statements if and only if all of these hold:
   the sums of the months.
 
 **What the command does with them.**
-- It settles the records that it decoded, and writes their statements in the form that was asked
-  for. If it refuses the records, it writes no statement and exits with 1.
+- It decodes what it read, settles those records, and writes their statements in the form that was
+  asked for. It stops early only if one of those steps fails. If it refuses the records, it writes
+  no statement and exits with 1.
 - Once its options are accepted, it exits with 0 just when the statements were written. If writing
   them fails, it exits with 3.
 - The JSON reads back as the statements, with every kiosk, month and figure in its place.
 
 **Where the proofs stop.** They take the records as true. A gate that's left out altogether, a wrong
-count, or one listed place written for another can still look like lost traffic.
-They don't show that reading or printing never panics.
+count, or one listed place written for another can still give too much relief or too little. They
+don't show that reading or printing never panics.
 
 **Checked at run time,** as a record is read or built: the ranges of numbers, that shares add up to
 100, that a detour doesn't end before it begins, and that detours don't overlap. That last check is
-proved to refuse just the detours that share a month.
+proved to refuse just the detours that share a month. Decoding fails if a check does, but building
+such a record in code panics, so test outside values first, as with `Routes.of` and `Money.of`.
 
 **Only tested:** reading the JSON, including the refusal of missing and unknown fields; which problem
-a refusal names, and its wording; exit code 2; the tables; and the spelling of the JSON's field names
-and numbers. Every figure is also compared with a slow model that follows each passenger, in the
-library's result, the tables and the JSON.
+a refusal names, and its wording; exit code 2; the help; the speed; use from another project; the
+tables; and the spelling of the JSON's field names and numbers. Every figure is also compared with a
+slow model that follows each passenger, in the library's result, the tables and the JSON.
