@@ -135,9 +135,11 @@ test "bad records exit with 1, say what's wrong, and print no statement" with sc
   )
 }
 
-// Returns the example with the value at `path` replaced, or left out if `value` is none.
-fn example_with(path: Str, value: Str?) -> Text {
-  var tree = json.Tree.read_json(example) else panic("the example is JSON")
+fn example_with(path: Str, value: Str?) -> Text { edited(example, path, value) }
+
+// Returns `records` with the value at `path` replaced, or left out if `value` is none.
+fn edited(records: Str, path: Str, value: Str?) -> Text {
+  var tree = json.Tree.read_json(records) else panic("the records are JSON")
   steps = path.split('.').list()
   if value is some(text) {
     expect tree.put_at(steps, json.Tree.read_json(text) else panic("the value is JSON"))
@@ -225,5 +227,26 @@ test "a kiosk's name can't send control codes to the terminal" with scenarios {
   with_tool(() => {
     outcome = run_command("", input: example.replace("Coffee", `\u001b[2J`))
     expect outcome.exit_code == 0 and not outcome.stdout.contains("\u{1b}")
+  })
+}
+
+const example_totals: Str = """
+  \{"2026-01": 80000, "2026-02": 80000, "2026-03": 80000,
+  "2026-04": 80000, "2026-05": 80000, "2026-06": 81000}
+  """
+
+test "a gate that's left out is caught by the airport's totals" with scenarios {
+  complete = example_with("total_passengers", example_totals)
+  with_tool(() => {
+    expect_refusal(
+      edited(complete, "gates.0", none),
+      "the gates' counts for 2026-01 add up to 40000, but total_passengers has 80000",
+    )
+    expect_refusal(
+      edited(complete, "total_passengers.2025-12", "0"),
+      "gate A1 has no passenger count for 2025-12",
+    )
+    expect_refusal(edited(complete, "total_passengers.2026-02", "-1"), "can't be negative")
+    expect run_command("", input: complete) == CommandResult { stdout: example_statement }
   })
 }
