@@ -2,15 +2,18 @@
 must not panic
 
 import json { Json }
+import time { YearMonth }
 import ./kiosk { Kiosk, Line, has_sound_accounts }
-import ./traffic { Gate }
-import ./units { Amount, Money, are_distinct }
+import ./traffic { Gate, adds_up }
+import ./units { Amount, Money, Passengers, are_distinct }
 
 pub data Airport {
   // Every name that a route or a frontage may use. A misspelled one would look like lost traffic.
   places: List<Text>,
   gates: List<Gate>,
   kiosks: List<Kiosk>,
+  // The airport's published totals, for any months. They show up a gate that was left out.
+  total_passengers: Map<YearMonth, Passengers> = Map(),
 }
 
 pub Airport is Json
@@ -48,11 +51,16 @@ spec fn totals_fit(lines: [Line]) -> Bool {
     and lines.sum(line => line.settlement.due.units) <= Int.max_value()
 }
 
+spec fn agrees_with_totals(airport: Airport) -> Bool {
+  every month, published in airport.total_passengers { adds_up(airport.gates, month, published) }
+}
+
 // Says that no record is missing, contradictory or too large. Listing a gate again would count its
 // passengers twice, and listing a kiosk again would credit it twice.
 pub spec fn is_sound(airport: Airport) -> Bool {
   are_distinct(airport.gates.map(gate => gate.name))
     and are_distinct(airport.kiosks.map(tenant => tenant.name))
+    and agrees_with_totals(airport)
     and has_sound_places(airport)
     and every tenant in airport.kiosks {
       has_sound_accounts(tenant, airport.gates)

@@ -92,6 +92,12 @@ fn share_passing(routes: Routes, frontage: [Text]) -> Int {
 
 spec fn count_of(gate: Gate, month: YearMonth) -> Int { gate.passengers.get(month) else 0 }
 
+// Says that every gate has a count for `month`, and that together they make exactly `total`.
+pub spec fn adds_up(gates: [Gate], month: YearMonth, total: Int) -> Bool {
+  gates.all(gate => gate.passengers.has(month))
+    and gates.sum(gate => count_of(gate, month)) == total
+}
+
 // The passengers who pass any of these places, in ten-thousandths of a passenger.
 spec fn exact_footfall(gates: [Gate], frontage: [Text], month: YearMonth) -> Int {
   gates.sum(gate => count_of(gate, month) * share_of(gate.routes_in(month), frontage))
