@@ -15,11 +15,6 @@ SPEC.md is silent on these. Each has the answer that the program gives today.
    holds in every month of relief, including those in which traffic is recovering.
 5. **Does the cause of a loss matter?** No. Counts by gate can't tell a closure from a quiet month.
 6. **Is the minimum monthly or yearly?** Monthly. Each month is settled alone, with no yearly true-up.
-7. **Should a gate that's left out altogether be caught?** The records have no second list of gates
-   to check against, so it's only refused if that leaves a kiosk on no route. Otherwise the credit is
-   wrong, against either kind of baseline, which falls short of rule 6 below. Leaving out a busy
-   gate gives too much relief, and leaving out a closed one can hide the loss. Catching it would
-   need each lease to list its gates.
 8. **Is a kiosk on a route if nobody takes that route?** Yes. A route with a share of 0 is enough,
    and so is a detour outside its months. The kiosk then has no traffic, and can get full relief
    against an agreed baseline. Refusing it would also refuse a corridor that really was closed
@@ -46,6 +41,7 @@ SPEC.md is silent on these. Each has the answer that the program gives today.
 5. A vendor is credited exactly what they paid above the resettled rent, and never money that they
    didn't pay.
 6. A missing or contradictory record is refused. It's never read as lost traffic.
+7. No statement comes from gates whose counts disagree with a total that the records give.
 
 ## Other rules
 - A month's traffic is rounded once, to the nearest passenger, and that's the figure that is compared

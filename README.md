@@ -39,6 +39,7 @@ Many detours slow it down: with one for every gate in every month, it takes abou
 | `gates[].routes` | The whole walks that the gate's passengers take: the places in `via`, and a `share` in percent (100 if it's left out). The shares add up to 100. |
 | `gates[].detours` | Optional. Other `routes` that apply `from` one month `through` another, or for good if there's no `through`. They may not overlap. |
 | `gates[].passengers` | A count for every month that's settled or is in a baseline year. A closed gate has 0. |
+| `total_passengers` | Optional. The airport's published totals, in the form of a gate's `passengers`. For each month that it lists, every gate needs a count, and the counts must add up to exactly that total. **In a month with no total, a gate that's left out can go unnoticed,** and make the credit wrong. |
 | `kiosks[].frontage` | The places from which a passenger can step up to the kiosk. |
 | `lease.minimum`, `lease.percent_of_sales` | The monthly minimum, and the airport's share of sales. |
 | `lease.baseline` | The traffic that the lease assumed: `{"agreed": 50000}` each month, or `{"year_starting": "2025-01"}` for the kiosk's own traffic in the same calendar month of that year. |
@@ -76,6 +77,7 @@ In src/, `traffic` counts passengers, `relief` finds the months of relief, `rent
 **Which records are accepted.** `Airport.settle` never overflows or panics, and it returns
 statements if and only if all of these hold:
 - No gate or kiosk is listed twice.
+- In each month that has a total, every gate has a count, and the counts add up to that total.
 - Every place on a route, a detour or a frontage is in `places`, and some route or detour passes at
   least one place of each kiosk's frontage.
 - Each kiosk's accounts are for consecutive months, and begin after its baseline year if it has one.
@@ -101,9 +103,9 @@ statements if and only if all of these hold:
   them fails, it exits with 3.
 - The JSON reads back as the statements, with every kiosk, month and figure in its place.
 
-**Where the proofs stop.** They take the records as true. A gate that's left out altogether, a wrong
-count, or one listed place written for another can still give too much relief or too little. They
-don't show that reading or printing never panics.
+**Where the proofs stop.** They take the records as true. A gate that's left out of a month with no
+total, a wrong count, or one listed place written for another can still give too much relief or too
+little. They don't show that reading or printing never panics.
 
 **Checked at run time,** as a record is read or built: the ranges of numbers, that shares add up to
 100, that a detour doesn't end before it begins, and that detours don't overlap. That last check is

@@ -23,6 +23,7 @@ pub data Statement { kiosk: Text, lines: List<Line>, total_credit: Money, total_
 pub type Problem =
   | repeated_gate(Text)
   | repeated_kiosk(Text)
+  | bad_total(traffic.Problem)
   | unknown_on_route(gate: Text, place: Text)
   | unknown_frontage(kiosk: Text, place: Text)
   | on_no_route(kiosk: Text)
@@ -35,6 +36,7 @@ Problem is Shown {
     match self {
       :repeated_gate(name) => "gate {name} is listed twice"
       :repeated_kiosk(name) => "kiosk {name} is listed twice"
+      :bad_total(problem) => "{problem}"
       :unknown_on_route(name, place) => "gate {name}: \"{place}\" isn't one of the places"
       :unknown_frontage(name, place) => "kiosk {name}: \"{place}\" isn't one of the places"
       :on_no_route(name) => "kiosk {name}: no route passes it, so its traffic can't be measured"
@@ -89,6 +91,7 @@ pub fn Airport.settle(self) -> List<Statement> fails Problem {
     fail Problem.repeated_kiosk(name)
   }
 
+  @check_totals()
   @check_places()
   @kiosks.map(each => statement_for(each, @gates))
 }
@@ -105,6 +108,17 @@ fn first_repeated(names: [Text]) -> Text? {
   }
 
   none
+}
+
+// Goes through the months in order, so that a refusal names the earliest that's wrong.
+fn Airport.check_totals(self) {
+  claim succeeds == agrees_with_totals(self)
+
+  for month in @total_passengers.keys().sorted() {
+    traffic.check_total(@gates, month, @total_passengers[month]) catch e {
+      fail Problem.bad_total(e)
+    }
+  }
 }
 
 // Says that one of the gate's routes goes through `place`, whatever its share or its dates.

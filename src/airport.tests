@@ -142,3 +142,41 @@ test "an airport with no kiosks, or a kiosk with no accounts, is accepted" {
   expect Airport { ..sample(), kiosks: [Kiosk { ..kiosk_at("A", 100), accounts: [] }] }.settle()
     == [Statement { kiosk: "A", lines: [], total_credit: 0, total_due: 0 }]
 }
+
+test "a total has to be met exactly, in just the months that have one" {
+  var airport = Airport { ..sample(), total_passengers: Map.of_pairs([(june, 200)]) }
+  expect airport.settle() == sample().settle()
+
+  wrong = each(0, 199, 201)
+  airport.total_passengers[june] = wrong
+  expect airport.settle() fails :bad_total(:wrong_total(month, 200, published))
+    and month == june
+    and published == wrong
+}
+
+test "the earliest month that's wrong is named, in whatever order the totals are listed" {
+  april = YearMonth { year: 2026, month: 4 }
+  july = YearMonth { year: 2026, month: 7 }
+  var totals: List<(YearMonth, Passengers)> = [(may, 200), (june, 7), (july, 7)]
+  if each(false, true) { totals.reverse() }
+
+  var airport = Airport { ..sample(), total_passengers: Map.of_pairs(totals) }
+  expect airport.settle() fails :bad_total(:wrong_total(month, _, _)) and month == june
+
+  // Nobody settles April, and A1 alone makes up its total, but B1 still needs a count.
+  airport.gates[0].passengers[april] = 7
+  airport.total_passengers[april] = 7
+  expect airport.settle() fails :bad_total(:no_count("B1", month)) and month == april
+}
+
+test "counts that add up to more than an Int holds don't wrap around to the total" {
+  most = Int.max_value()
+  airport = Airport {
+    ..sample(),
+    gates: [gate_on("A", most, 0), gate_on("B", most, 0), gate_on("lounge", 2, 0)],
+    total_passengers: Map.of_pairs([(may, 0)]),
+  }
+
+  expect airport.settle() fails :bad_total(:wrong_total(_, counted, 0))
+    and counted == 2 * i128(most) + 2
+}

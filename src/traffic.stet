@@ -64,7 +64,10 @@ spec fn Gate.routes_in(self, month: YearMonth) -> [Route] {
   @detours[at].routes
 }
 
-pub type Problem = no_count(gate: Text, month: YearMonth) | too_many_passengers(month: YearMonth)
+pub type Problem =
+  | no_count(gate: Text, month: YearMonth)
+  | too_many_passengers(month: YearMonth)
+  | wrong_total(month: YearMonth, counted: i128, published: Passengers)
 
 Problem is Shown {
   fn text(self) -> Text {
@@ -72,6 +75,8 @@ Problem is Shown {
       :no_count(gate, month) =>
         "gate {gate} has no passenger count for {month} (write 0 if it was closed)"
       :too_many_passengers(month) => "there are too many passengers to count in {month}"
+      :wrong_total(month, counted, published) =>
+        "the gates' counts for {month} add up to {counted}, but total_passengers has {published}"
     }
   }
 }
@@ -96,6 +101,20 @@ spec fn count_of(gate: Gate, month: YearMonth) -> Int { gate.passengers.get(mont
 pub spec fn adds_up(gates: [Gate], month: YearMonth, total: Int) -> Bool {
   gates.all(gate => gate.passengers.has(month))
     and gates.sum(gate => count_of(gate, month)) == total
+}
+
+pub fn check_total(gates: [Gate], month: YearMonth, published: Passengers) {
+  claim succeeds == adds_up(gates, month, published)
+
+  var counted: i128 = 0
+  for at, gate in gates {
+    invariant counted == gates[..at].sum(each => count_of(each, month))
+    invariant 0 <= counted <= at * Int.max_value()
+
+    counted += gate.passengers.get(month) else fail Problem.no_count(gate.name, month)
+  }
+
+  if counted != published { fail Problem.wrong_total(month, counted, published) }
 }
 
 // The passengers who pass any of these places, in ten-thousandths of a passenger.
