@@ -250,3 +250,25 @@ test "a gate that's left out is caught by the airport's totals" with scenarios {
     expect run_command("", input: complete) == CommandResult { stdout: example_statement }
   })
 }
+
+// Returns the example with its accounts from March only.
+fn example_from_march() -> Text {
+  edited(example_with("kiosks.0.accounts.0", none), "kiosks.0.accounts.0", none)
+}
+
+test "accounts that begin during a closure get relief from the lease's first month" with scenarios {
+  dated = edited(example_from_march(), "kiosks.0.lease.first_month", `"2026-01"`)
+  rows = example_statement.lines()
+  expected = "{rows[..2].join("\n")}\n{rows[4..].join("\n")}\n"
+  with_tool(() => {
+    expect run_command("", input: edited(dated, "total_passengers", example_totals))
+      == CommandResult { stdout: expected }
+  })
+}
+
+test "a lease with no first month begins with its first account" with scenarios {
+  with_tool(() => {
+    total = run_command("", input: example_from_march()).stdout.lines()[6]
+    expect total.words().list() == ["total", "3,240.00", "460.00"]
+  })
+}
