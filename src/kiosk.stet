@@ -17,6 +17,7 @@ pub data Lease {
   percent_of_sales: Percent,
   baseline: Baseline,
   relief: relief.Terms,
+  first_month: YearMonth? = none,  // where runs are counted from, if it's not the first account
 }
 
 // One month from the kiosk's books.
@@ -223,4 +224,15 @@ internal fn Kiosk.settle(self, gates: [Gate]) -> List<Line> {
     @accounts.size,
     at => @lease.line_for(@accounts[at], traffic[at], lows[at], in_relief[at]),
   )
+}
+
+// If the lease gives its first month, a kiosk's later accounts can be settled without the earlier
+// ones, and get the same lines.
+pub proof fn earlier_accounts_change_nothing(kiosk: Kiosk, gates: [Gate], left_off: Size) {
+  require are_distinct(gates.map(gate => gate.name))
+  require kiosk.lease.first_month is not none and left_off <= kiosk.accounts.size
+
+  claim if kiosk.settle(gates) returns lines {
+    Kiosk { ..kiosk, accounts: kiosk.accounts[left_off..] }.settle(gates) == lines[left_off..]
+  }
 }

@@ -44,6 +44,9 @@ fn any_gate(edit rng: Rng, name: Str) -> Gate {
 }
 
 fn any_kiosk(edit rng: Rng, name: Str) -> Kiosk {
+  lease_start = if rng.below(2) == 0 { 12 } else { 12 + rng.below(6) }
+  has_first_month = rng.below(2) == 0
+  first_account = if has_first_month { lease_start + rng.below(6) } else { lease_start }
   lease = Lease {
     minimum: Amount.units(rng.below(1_000)),
     percent_of_sales: Percentage.units(rng.below(2_000)),
@@ -53,9 +56,10 @@ fn any_kiosk(edit rng: Rng, name: Str) -> Kiosk {
       months_to_start: 1 + rng.below(3),
       months_to_stop: 1 + rng.below(3),
     },
+    first_month: if has_first_month { some(months[lease_start]) } else { none },
   }
 
-  accounts = months[12..].map(month => Account {
+  accounts = months[first_account..].map(month => Account {
     month,
     sales: Amount.units(rng.below(6_000)),
     paid: Amount.units(rng.below(1_200)),
@@ -126,8 +130,10 @@ data Outcome {
 fn model(gates: [Gate], tenant: Kiosk) -> List<Outcome> {
   terms = tenant.lease.relief
   var outcomes = List<Outcome>(), history = "", in_relief = false
-  for at, account in tenant.accounts {
-    actual = model_traffic(gates, tenant.frontage, account.month)
+  for at, month in months {
+    if month < (tenant.lease.first_month else tenant.accounts[0].month) { continue }
+
+    actual = model_traffic(gates, tenant.frontage, month)
     baseline = match tenant.lease.baseline {
       :agreed(passengers) => passengers
       :year_starting(_) => model_traffic(gates, tenant.frontage, months[at % 12])
@@ -138,6 +144,7 @@ fn model(gates: [Gate], tenant: Kiosk) -> List<Outcome> {
     if history.ends_with("L".repeat(terms.months_to_start)) { in_relief = true }
     if history.ends_with(".".repeat(terms.months_to_stop)) { in_relief = false }
 
+    account = tenant.accounts.first_where(each => each.month == month) else continue
     lost = max(baseline - actual, 0)
     full_minimum = (account.minimum else tenant.lease.minimum).units
     var minimum = full_minimum
@@ -282,4 +289,14 @@ test "later months never change a month that's already settled" (seed: u64, kept
   records.kiosks[0].accounts.truncate(Int(kept) % all_lines.size)
   lines = records.settle()[0].lines
   expect lines == all_lines[..lines.size]
+}
+
+test "with a first month, leaving off earlier accounts changes no line" (seed: u64, left_off: u8) {
+  var records = any_airport(seed)
+  edit tenant = records.kiosks[0]
+  tenant.lease.first_month = tenant.lease.first_month else tenant.accounts[0].month
+  all_lines = records.settle()[0].lines
+  count = Int(left_off) % (all_lines.size + 1)
+  records.kiosks[0].accounts.remove_range(0, count)
+  expect records.settle()[0].lines == all_lines[count..]
 }
