@@ -22,9 +22,6 @@ SPEC.md is silent on these. Each has the answer that the program gives today.
 9. **Does a month whose baseline is 0 count toward recovery?** Yes, since it isn't low. So if a pier
    was shut for part of its baseline year, those months can end relief while it's still closed, and
    a new run has to start it again. They could be skipped instead.
-10. **Do the months before a kiosk's first account count toward a run?** No, even if the gates have
-    counts for them. To settle a later month, give the accounts from before the traffic fell, or
-    relief starts late with no warning. The lease could give its first month instead.
 11. **Is a connecting passenger one passenger?** Someone who's in the counts of both an arrival gate
     and a departure gate is two, since counts by gate can't tell. For rule 1 below, the counts have
     to put each passenger at one gate.
@@ -42,12 +39,13 @@ SPEC.md is silent on these. Each has the answer that the program gives today.
    didn't pay.
 6. A missing or contradictory record is refused. It's never read as lost traffic.
 7. No statement comes from gates whose counts disagree with a total that the records give.
+8. With the same `first_month`, leaving off a kiosk's earlier accounts never changes a later month's
+   line.
 
 ## Other rules
 - A month's traffic is rounded once, to the nearest passenger, and that's the figure that is compared
   with the threshold. Money is rounded to the nearest cent. Halves go up.
 - A month whose baseline is 0 isn't low, and keeps its full minimum.
-- A baseline year has to end before the kiosk's first account.
 - An overpayment is credited even in a month without relief. One month's credit isn't set against
   another's debt.
 - Sales and payments can't be negative.

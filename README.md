@@ -38,12 +38,13 @@ Many detours slow it down: with one for every gate in every month, it takes abou
 | `places` | Every name that a route or a frontage may use. |
 | `gates[].routes` | The whole walks that the gate's passengers take: the places in `via`, and a `share` in percent (100 if it's left out). The shares add up to 100. |
 | `gates[].detours` | Optional. Other `routes` that apply `from` one month `through` another, or for good if there's no `through`. They may not overlap. |
-| `gates[].passengers` | A count for every month that's settled or is in a baseline year. A closed gate has 0. |
+| `gates[].passengers` | A count for every month from a lease's first through its last account, and for the baseline months that those are compared with. A closed gate has 0. |
 | `total_passengers` | Optional. The airport's published totals, in the form of a gate's `passengers`. For each month that it lists, every gate needs a count, and the counts must add up to exactly that total. **In a month with no total, a gate that's left out can go unnoticed,** and make the credit wrong. |
 | `kiosks[].frontage` | The places from which a passenger can step up to the kiosk. |
 | `lease.minimum`, `lease.percent_of_sales` | The monthly minimum, and the airport's share of sales. |
 | `lease.baseline` | The traffic that the lease assumed: `{"agreed": 50000}` each month, or `{"year_starting": "2025-01"}` for the kiosk's own traffic in the same calendar month of that year. |
 | `lease.relief` | A month is low if its traffic is below `threshold` percent of the baseline. Relief starts with `months_to_start` low months in a row, and stops with `months_to_stop` in a row that aren't low. |
+| `lease.first_month` | Optional. The month that runs are counted from. **Without it, the lease begins with its first account,** so accounts that begin during a closure get relief late. It can't be after the first account, and must be after the baseline year. Months before the first account get no line. It's ignored if there are no accounts. |
 | `kiosks[].accounts` | Consecutive months, each with its `sales`, the rent `paid` less any credit already given, and optionally a `minimum` in place of the lease's. |
 
 In a month of relief, the minimum is multiplied by traffic / baseline, if that's less than 1.
@@ -80,15 +81,18 @@ statements if and only if all of these hold:
 - In each month that has a total, every gate has a count, and the counts add up to that total.
 - Every place on a route, a detour or a frontage is in `places`, and some route or detour passes at
   least one place of each kiosk's frontage.
-- Each kiosk's accounts are for consecutive months, and begin after its baseline year if it has one.
-- Every gate has a count for each of those months, and for the baseline months that they're compared
-  with.
+- Each kiosk's accounts are for consecutive months. If it has any, its lease begins no later than the
+  first of them, and after its baseline year if it has one.
+- Every gate has a count for each month from a lease's first through its last account, and for the
+  baseline months that those are compared with.
 - A month's traffic, and a kiosk's total credit and total due in cents, each fit in 63 bits.
 
 **What the statements say.** For every set that `Airport.settle` returns:
 - A kiosk's traffic counts each route that passes it once, and is never more than the gates' total.
   A detour replaces a gate's routes in just the months from its first through its last.
-- Relief starts and stops in just the months that complete the lease's runs of consecutive months.
+- Relief starts and stops in just the months that complete the lease's runs of consecutive months,
+  counted from its first month.
+- With the same `first_month`, leaving off a kiosk's earlier accounts never changes a later line.
 - The rent is never below the percentage of sales, rounded to the nearest cent.
 - The minimum falls only in a month of relief, and by the share of traffic that was lost. Relief
   never raises the rent.

@@ -48,6 +48,7 @@ pub data Line {
 pub type Problem =
   | not_consecutive(previous: YearMonth, next: YearMonth)
   | baseline_too_late(start: YearMonth, month: YearMonth)
+  | first_month_too_late(first_month: YearMonth, first_account: YearMonth)
 
 Problem is Shown {
   fn text(self) -> Text {
@@ -56,6 +57,8 @@ Problem is Shown {
         "its accounts must be for consecutive months, but {next} follows {previous}"
       :baseline_too_late(start, month) =>
         "its baseline year, which starts in {start}, must end before {month}"
+      :first_month_too_late(first_month, first_account) =>
+        "its first_month, {first_month}, is after its first account, which is for {first_account}"
     }
   }
 }
@@ -113,6 +116,53 @@ fn Kiosk.traffic_in(self, catchment: Catchment, month: YearMonth) -> Traffic {
   Traffic { actual: catchment.footfall(month), baseline }
 }
 
+// Says that `month` is the lease's first month or its last account's, or is between them. A kiosk
+// with no accounts has no such months.
+spec fn is_lease_month(kiosk: Kiosk, month: YearMonth) -> Bool {
+  accounts = kiosk.accounts
+  not accounts.is_empty()
+    and (kiosk.lease.first_month else accounts[0].month).months_until(month) >= 0
+    and month.months_until(accounts[accounts.size - 1].month) >= 0
+}
+
+// Returns the months that runs are counted in, in order.
+fn Kiosk.lease_months(self) -> List<YearMonth> {
+  claim every month: YearMonth { result.has(month) == is_lease_month(self, month) }
+  claim every at, month in result { result[0].months_until(month) == at }
+
+  if @accounts.is_empty() { return [] }
+  first = @lease.first_month else @accounts[0].month
+  count = first.months_until(@accounts[@accounts.size - 1].month) + 1
+  months = List.filled_by(max(count, 0), at => first.plus_months(at) else never)
+  prove every month: YearMonth {
+    if is_lease_month(self, month) { months[first.months_until(month)] == month }
+  }
+
+  months
+}
+
+// Returns the traffic in each of the lease's months, whether or not it has an account.
+fn Kiosk.traffic_history(self, gates: [Gate]) -> List<Traffic> {
+  proved require are_distinct(gates.map(gate => gate.name))
+
+  claim succeeds == @lease_months().all(month => is_measurable(self, gates, month))
+  claim if succeeds {
+    result.size == @lease_months().size
+      and every at, month in @lease_months() { is_traffic_of(self, gates, month, result[at]) }
+  }
+
+  catchment = Catchment(gates, @frontage)
+  @lease_months().map(month => @traffic_in(catchment, month))
+}
+
+fn Lease.months_in_relief(self, history: [Traffic]) -> List<Bool> {
+  claim result.size == history.size and every at in 0..history.size {
+    relief.follows_terms(@relief, history.map(traffic => @relief.is_low(traffic)), result, at)
+  }
+
+  @relief.months_in_relief(history.map(traffic => @relief.is_low(traffic)))
+}
+
 // Says that a line's amounts come from this account and this lease. Settlement's own claims then
 // fix the rent and the credit.
 spec fn is_priced_by(lease: Lease, account: Account, line: Line) -> Bool {
@@ -148,16 +198,20 @@ fn Lease.line_for(self, account: Account, traffic: Traffic, is_low: Bool, in_rel
   Line { month: account.month, sales: account.sales, traffic, is_low, in_relief, settlement }
 }
 
-// Says that the kiosk's accounts are for consecutive months, each of which can be measured.
+// Says that the kiosk's accounts are for consecutive months of its lease, and that every month of
+// the lease can be measured.
 pub spec fn has_sound_accounts(kiosk: Kiosk, gates: [Gate]) -> Bool {
   accounts = kiosk.accounts
-  accounts.all(account => is_measurable(kiosk, gates, account.month))
+  accounts.all(account => is_lease_month(kiosk, account.month))
+    and every month: YearMonth {
+      if is_lease_month(kiosk, month) { is_measurable(kiosk, gates, month) }
+    }
     and every at in 1..accounts.size {
       accounts[at - 1].month.months_until(accounts[at].month) == 1
     }
 }
 
-// Returns a line for each of the kiosk's accounts. It has no relief before the first of them.
+// Returns a line for each of the kiosk's accounts. It has no relief before its lease's first month.
 // Callers outside the library use `Airport.settle`, which checks the names and places first.
 internal fn Kiosk.settle(self, gates: [Gate]) -> List<Line> {
   proved require are_distinct(gates.map(gate => gate.name))
@@ -171,14 +225,13 @@ internal fn Kiosk.settle(self, gates: [Gate]) -> List<Line> {
     }
   }
 
+  // Relief follows the runs in all of the lease's months, and the lines are for the last of those.
   claim if succeeds {
-    every at in 0..result.size {
-      relief.follows_terms(
-        @lease.relief,
-        result.map(line => line.is_low),
-        result.map(line => line.in_relief),
-        at,
-      )
+    history = @traffic_history(gates)
+    relieved = @lease.months_in_relief(history)
+    history.size >= result.size and every at, line in result {
+      position = history.size - result.size + at
+      line.month == @lease_months()[position] and line.in_relief == relieved[position]
     }
   }
 
@@ -216,14 +269,31 @@ internal fn Kiosk.settle(self, gates: [Gate]) -> List<Line> {
     if previous.months_until(next) != 1 { fail Problem.not_consecutive(previous, next) }
   }
 
-  catchment = Catchment(gates, @frontage)
-  traffic = @accounts.map(account => @traffic_in(catchment, account.month))
-  lows = traffic.map(each => @lease.relief.is_low(each))
-  in_relief = @lease.relief.months_in_relief(lows)
-  List.filled_by(
-    @accounts.size,
-    at => @lease.line_for(@accounts[at], traffic[at], lows[at], in_relief[at]),
-  )
+  if @lease.first_month is some(first)
+      and @accounts.first() is some(account)
+      and first > account.month {
+    fail Problem.first_month_too_late(first, account.month)
+  }
+
+  spec months = @lease_months()
+  prove every at, account in @accounts { @accounts[0].month.months_until(account.month) == at }
+  prove months.size >= @accounts.size
+  prove every at, account in @accounts {
+    months[months.size - @accounts.size + at] == account.month
+  }
+
+  traffic = @traffic_history(gates)
+  in_relief = @lease.months_in_relief(traffic)
+  months_before = traffic.size - @accounts.size
+  List.filled_by(@accounts.size, at => {
+    month = months_before + at
+    @lease.line_for(
+      @accounts[at],
+      traffic[month],
+      @lease.relief.is_low(traffic[month]),
+      in_relief[month],
+    )
+  })
 }
 
 // If the lease gives its first month, a kiosk's later accounts can be settled without the earlier
@@ -232,7 +302,24 @@ pub proof fn earlier_accounts_change_nothing(kiosk: Kiosk, gates: [Gate], left_o
   require are_distinct(gates.map(gate => gate.name))
   require kiosk.lease.first_month is not none and left_off <= kiosk.accounts.size
 
-  claim if kiosk.settle(gates) returns lines {
-    Kiosk { ..kiosk, accounts: kiosk.accounts[left_off..] }.settle(gates) == lines[left_off..]
+  spec later = Kiosk { ..kiosk, accounts: kiosk.accounts[left_off..] }
+  claim if kiosk.settle(gates) returns lines { later.settle(gates) == lines[left_off..] }
+
+  if kiosk.settle(gates) returns lines and left_off < kiosk.accounts.size {
+    prove later.settle(gates) succeeds
+    prove later.lease_months() == kiosk.lease_months()
+    prove later.traffic_history(gates) succeeds and kiosk.traffic_history(gates) succeeds
+    prove every at, traffic in later.traffic_history(gates) {
+      traffic == kiosk.traffic_history(gates)[at]
+    }
+
+    prove later.traffic_history(gates) == kiosk.traffic_history(gates)
+    prove every at, line in later.settle(gates) { line == lines[left_off + at] } by {
+      spec other = lines[left_off + at]
+      prove line.traffic == other.traffic
+      prove line.in_relief == other.in_relief
+      prove line.settlement.minimum == other.settlement.minimum
+      prove line.settlement == other.settlement
+    }
   }
 }

@@ -73,3 +73,40 @@ test "a baseline year needs counts only for the months that are compared with it
   _ = gates[0].passengers.swap_remove(month_at(each(1, 13)))
   expect kiosk.settle(gates) fails traffic.Problem.no_count("A1", _)
 }
+
+test "runs are counted from the lease's first month, and only the accounts get lines" {
+  var kiosk = kiosk_with(:agreed(100), [2, 3])
+  gates = gates_with([50, 50, 90, 90])
+  kiosk.lease.first_month = month_at(0)
+  expect credits(kiosk.settle(gates)) == "100.00 0.00"
+
+  kiosk.lease.first_month = month_at(each(1, 2))
+  expect credits(kiosk.settle(gates)) == "0.00 0.00"
+}
+
+test "a month before the first account needs its count, and its baseline's" {
+  var kiosk = kiosk_with(:year_starting(month_at(0)), [14])
+  kiosk.lease.first_month = month_at(12)
+  var gates = gates_with(List.filled(15, 100))
+  expect kiosk.settle(gates).size == 1
+
+  missing = month_at(each(0, 1, 12, 13))
+  _ = gates[0].passengers.swap_remove(missing)
+  expect kiosk.settle(gates) fails traffic.Problem.no_count("A1", month) and month == missing
+}
+
+test "a first month after the first account, or before the baseline year is over, is refused" {
+  var kiosk = kiosk_with(:year_starting(month_at(0)), [12, 13])
+  gates = gates_with(List.filled(15, 100))
+  kiosk.lease.first_month = month_at(each(13, 14))
+  expect kiosk.settle(gates) fails Problem.first_month_too_late(_, _)
+
+  kiosk.lease.first_month = month_at(each(-1, 0, 11))
+  expect kiosk.settle(gates) fails Problem.baseline_too_late(_, _)
+}
+
+test "the first month of a kiosk with no accounts is ignored" {
+  var kiosk = kiosk_with(:year_starting(month_at(0)), [])
+  kiosk.lease.first_month = month_at(each(-1, 5, 40))
+  expect kiosk.settle(gates_with([])).is_empty()
+}

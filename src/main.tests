@@ -101,30 +101,32 @@ fn expect_refusal(input: Str, reason: Str) {
 }
 
 // Each row is an edit that spoils the example, and part of the message that refuses it.
-table Mistake       | from: Str              | to: Str                          | message: Str {
-  shares            | `"share": 75`          | `"share": 70`                    | `"gates[1].routes": must have shares that add up to 100`
-  backward_detour   | `"through": "2026-03"` | `"through": "2026-02"`           | "ends before it begins"
+table Mistake       | from: Str              | to: Str                                | message: Str {
+  shares            | `"share": 75`          | `"share": 70`                          | `"gates[1].routes": must have shares that add up to 100`
+  backward_detour   | `"through": "2026-03"` | `"through": "2026-02"`                 | "ends before it begins"
   overlap           | `"detours": [`         | `"detours": [{"from":"2026-01","routes":[{"via":[]}]},` | "must not overlap"
-  misspelled_field  | `"detours"`            | `"detour"`                       | "Did you mean detours?"
-  misspelled_place  | `["pier A"]`           | `["pier a"]`                     | `"pier a" isn't one of the places`
-  repeated_gate     | `"B1"`                 | `"A1"`                           | "gate A1 is listed twice"
-  misspelled_detour | `"bridge", "pier B"`   | `"brige", "pier B"`              | `gate B1: "brige" isn't one of the places`
-  on_no_route       | `["pier A"]`           | "[]"                             | "kiosk Pier A Coffee: no route passes it"
-  huge_count        | `"2026-01": 40000`     | `"2026-01": 9223372036854775807` | "too many passengers to count in 2026-01"
-  huge_total        | `"paid": 9000`         | `"paid": 90000000000000000`      | "kiosk Pier A Coffee: its total is too large"
-  respelled_month   | `"2026-03": 0`         | `"2026-03": 0, "2026-3": 9`      | "must be a year and month"
+  misspelled_field  | `"detours"`            | `"detour"`                             | "Did you mean detours?"
+  misspelled_place  | `["pier A"]`           | `["pier a"]`                           | `"pier a" isn't one of the places`
+  repeated_gate     | `"B1"`                 | `"A1"`                                 | "gate A1 is listed twice"
+  misspelled_detour | `"bridge", "pier B"`   | `"brige", "pier B"`                    | `gate B1: "brige" isn't one of the places`
+  on_no_route       | `["pier A"]`           | "[]"                                   | "kiosk Pier A Coffee: no route passes it"
+  huge_count        | `"2026-01": 40000`     | `"2026-01": 9223372036854775807`       | "too many passengers to count in 2026-01"
+  huge_total        | `"paid": 9000`         | `"paid": 90000000000000000`            | "kiosk Pier A Coffee: its total is too large"
+  respelled_month   | `"2026-03": 0`         | `"2026-03": 0, "2026-3": 9`            | "must be a year and month"
   two_baselines     | `"agreed": 50000`      | `"agreed": 50000, "year_starting": "2025-01"` | "lease.baseline"
-  missing_count     | `"2026-03": 0,`        | ""                               | "gate A1 has no passenger count for 2026-03"
-  repeated_count    | `"2026-03": 0`         | `"2026-02": 0`                   | "appears twice"
-  negative_count    | `"2026-03": 0`         | `"2026-03": -4`                  | "can't be negative"
-  negative_sales    | "2500"                 | "-2500"                          | `accounts[2].sales": can't be negative`
-  part_of_a_cent    | "2500"                 | "2500.005"                       | "at most 2 digits after the point"
-  missing_payment   | `, "paid": 8000`       | ""                               | `accounts[4].paid": is needed`
-  skipped_month     | `"month": "2026-06"`   | `"month": "2026-07"`             | "2026-07 follows 2026-05"
-  threshold         | `"threshold": 80`      | `"threshold": 180`               | "must be a percentage from 0 to 100"
-  empty_run         | `start": 2`            | `start": 0`                      | "must be at least 1"
-  late_baseline     | `"agreed": 50000`      | `"year_starting": "2025-06"`     | "must end before 2026-01"
-  missing_baseline  | `"agreed": 50000`      | `"year_starting": "2025-01"`     | "count for 2025-01"
+  missing_count     | `"2026-03": 0,`        | ""                                     | "gate A1 has no passenger count for 2026-03"
+  repeated_count    | `"2026-03": 0`         | `"2026-02": 0`                         | "appears twice"
+  negative_count    | `"2026-03": 0`         | `"2026-03": -4`                        | "can't be negative"
+  negative_sales    | "2500"                 | "-2500"                                | `accounts[2].sales": can't be negative`
+  part_of_a_cent    | "2500"                 | "2500.005"                             | "at most 2 digits after the point"
+  missing_payment   | `, "paid": 8000`       | ""                                     | `accounts[4].paid": is needed`
+  skipped_month     | `"month": "2026-06"`   | `"month": "2026-07"`                   | "2026-07 follows 2026-05"
+  threshold         | `"threshold": 80`      | `"threshold": 180`                     | "must be a percentage from 0 to 100"
+  empty_run         | `start": 2`            | `start": 0`                            | "must be at least 1"
+  late_baseline     | `"agreed": 50000`      | `"year_starting": "2025-06"`           | "must end before 2026-01"
+  late_first_month  | `"baseline"`           | `"first_month": "2026-02", "baseline"` | "first_month, 2026-02, is after its first account"
+  early_first_month | `"baseline"`           | `"first_month": "0000-01", "baseline"` | "count for 0000-01"
+  missing_baseline  | `"agreed": 50000`      | `"year_starting": "2025-01"`           | "count for 2025-01"
 }
 
 test "bad records exit with 1, say what's wrong, and print no statement" with scenarios {
