@@ -274,3 +274,51 @@ test "a lease with no first month begins with its first account" with scenarios 
     expect total.words().list() == ["total", "3,240.00", "460.00"]
   })
 }
+
+// The pier was also shut in April, May and August of its baseline year.
+const shut_twice: Str = """
+  \{"places": ["hall", "pier A"],
+  "gates": [\{"name": "A1", "routes": [\{"via": ["hall", "pier A"]}], "passengers": \{
+    "2025-01": 50000, "2025-02": 50000, "2025-03": 50000, "2025-04": 0, "2025-05": 0,
+    "2025-06": 50000, "2025-07": 50000, "2025-08": 0, "2025-09": 50000, "2025-10": 50000,
+    "2025-11": 50000, "2025-12": 50000,
+    "2026-01": 50000, "2026-02": 0, "2026-03": 0, "2026-04": 0, "2026-05": 0,
+    "2026-06": 0, "2026-07": 50000, "2026-08": 50000, "2026-09": 45000, "2026-10": 45000}}],
+  "kiosks": [\{"name": "Pier A Coffee", "frontage": ["pier A"],
+    "lease": \{"minimum": 9000, "percent_of_sales": 12, "baseline": \{"year_starting": "2025-01"},
+      "relief": \{"threshold": 80, "months_to_start": 2, "months_to_stop": 2}},
+    "accounts": [
+      \{"month": "2026-01", "sales": 50000, "paid": 9000},
+      \{"month": "2026-02", "sales": 0, "paid": 9000},
+      \{"month": "2026-03", "sales": 0, "paid": 9000},
+      \{"month": "2026-04", "sales": 0, "paid": 9000},
+      \{"month": "2026-05", "sales": 0, "paid": 9000},
+      \{"month": "2026-06", "sales": 0, "paid": 9000},
+      \{"month": "2026-07", "sales": 50000, "paid": 9000},
+      \{"month": "2026-08", "sales": 50000, "paid": 9000},
+      \{"month": "2026-09", "sales": 45000, "paid": 9000},
+      \{"month": "2026-10", "sales": 45000, "paid": 9000}]}]}
+  """
+
+const shut_twice_statement: Str = """
+  Pier A Coffee
+  month    traffic  baseline    lost  low  relief   minimum  of sales      rent      paid     credit   due
+  2026-01   50,000    50,000       0   no      no  9,000.00  6,000.00  9,000.00  9,000.00       0.00  0.00
+  2026-02        0    50,000  50,000  yes      no  9,000.00      0.00  9,000.00  9,000.00       0.00  0.00
+  2026-03        0    50,000  50,000  yes     yes      0.00      0.00      0.00  9,000.00   9,000.00  0.00
+  2026-04        0         0       0   no     yes  9,000.00      0.00  9,000.00  9,000.00       0.00  0.00
+  2026-05        0         0       0   no     yes  9,000.00      0.00  9,000.00  9,000.00       0.00  0.00
+  2026-06        0    50,000  50,000  yes     yes      0.00      0.00      0.00  9,000.00   9,000.00  0.00
+  2026-07   50,000    50,000       0   no     yes  9,000.00  6,000.00  9,000.00  9,000.00       0.00  0.00
+  2026-08   50,000         0       0   no     yes  9,000.00  6,000.00  9,000.00  9,000.00       0.00  0.00
+  2026-09   45,000    50,000   5,000   no     yes  8,100.00  5,400.00  8,100.00  9,000.00     900.00  0.00
+  2026-10   45,000    50,000   5,000   no      no  9,000.00  5,400.00  9,000.00  9,000.00       0.00  0.00
+  total                                                                                    18,900.00  0.00
+  """
+
+test "months with a baseline of 0 don't end relief while the pier is shut" with scenarios {
+  with_tool(() => {
+    expect run_command("", input: shut_twice)
+      == CommandResult { stdout: "{shut_twice_statement}\n" }
+  })
+}
