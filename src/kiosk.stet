@@ -160,6 +160,17 @@ fn Lease.months_in_relief(self, history: [Traffic]) -> List<Bool> {
     relief.follows_terms(@relief, history.map(traffic => @relief.is_low(traffic)), result, at)
   }
 
+  // A vendor only loses relief once passengers have been seen to come back, for long enough.
+  claim every last in 1..history.size {
+    if result[last - 1] and not result[last] {
+      @relief.months_to_stop <= last + 1
+        and every at in last + 1 - @relief.months_to_stop..last + 1 {
+          history[at].baseline > 0
+            and history[at].actual * whole >= history[at].baseline * @relief.threshold.units
+        }
+    }
+  }
+
   @relief.months_in_relief(history.map(traffic => @relief.is_low(traffic)))
 }
 

@@ -140,7 +140,7 @@ fn model(gates: [Gate], tenant: Kiosk) -> List<Outcome> {
     }
 
     is_low = actual * 10_000 < baseline * terms.threshold.units
-    history.add(if is_low { "L" } else { "." })
+    history.add(if baseline == 0 { "0" } else if is_low { "L" } else { "." })
     if history.ends_with("L".repeat(terms.months_to_start)) { in_relief = true }
     if history.ends_with(".".repeat(terms.months_to_stop)) { in_relief = false }
 
