@@ -19,9 +19,6 @@ SPEC.md is silent on these. Each has the answer that the program gives today.
    and so is a detour outside its months. The kiosk then has no traffic, and can get full relief
    against an agreed baseline. Refusing it would also refuse a corridor that really was closed
    throughout.
-9. **Does a month whose baseline is 0 count toward recovery?** Yes, since it isn't low. So if a pier
-   was shut for part of its baseline year, those months can end relief while it's still closed, and
-   a new run has to start it again. They could be skipped instead.
 11. **Is a connecting passenger one passenger?** Someone who's in the counts of both an arrival gate
     and a departure gate is two, since counts by gate can't tell. For rule 1 below, the counts have
     to put each passenger at one gate.
@@ -32,7 +29,8 @@ SPEC.md is silent on these. Each has the answer that the program gives today.
 ## Rules that must always hold
 1. A passenger counts at most once for each kiosk, however often their walk passes it.
 2. Relief starts only after the lease's number of low months in a row, and stops only after its
-   number of recovered months in a row. Once such a run is complete, it does start or stop.
+   number of consecutive months that each have a baseline above 0 and traffic at or above the
+   threshold. Once such a run is complete, it does start or stop.
 3. Relief never takes the rent below the percentage owed on actual sales.
 4. Relief never raises the rent, and a month without relief keeps its full minimum.
 5. A vendor is credited exactly what they paid above the resettled rent, and never money that they
@@ -45,7 +43,6 @@ SPEC.md is silent on these. Each has the answer that the program gives today.
 ## Other rules
 - A month's traffic is rounded once, to the nearest passenger, and that's the figure that is compared
   with the threshold. Money is rounded to the nearest cent. Halves go up.
-- A month whose baseline is 0 isn't low, and keeps its full minimum.
 - An overpayment is credited even in a month without relief. One month's credit isn't set against
   another's debt.
 - Sales and payments can't be negative.

@@ -43,7 +43,7 @@ Many detours slow it down: with one for every gate in every month, it takes abou
 | `kiosks[].frontage` | The places from which a passenger can step up to the kiosk. |
 | `lease.minimum`, `lease.percent_of_sales` | The monthly minimum, and the airport's share of sales. |
 | `lease.baseline` | The traffic that the lease assumed: `{"agreed": 50000}` each month, or `{"year_starting": "2025-01"}` for the kiosk's own traffic in the same calendar month of that year. |
-| `lease.relief` | A month is low if its traffic is below `threshold` percent of the baseline. Relief starts with `months_to_start` low months in a row, and stops with `months_to_stop` in a row that aren't low. |
+| `lease.relief` | A month is low if its traffic is below `threshold` percent of the baseline. Relief starts with `months_to_start` low months in a row, and stops with `months_to_stop` in a row at or above it. A month whose baseline is 0 is neither: it breaks both kinds of run, leaves relief on or off as it was, and keeps its full minimum. |
 | `lease.first_month` | Optional. The month that runs are counted from. **Without it, the lease begins with its first account,** so accounts that begin during a closure get relief late. It can't be after the first account, and must be after the baseline year. Months before the first account get no line. It's ignored if there are no accounts. |
 | `kiosks[].accounts` | Consecutive months, each with its `sales`, the rent `paid` less any credit already given, and optionally a `minimum` in place of the lease's. |
 
@@ -91,7 +91,8 @@ statements if and only if all of these hold:
 - A kiosk's traffic counts each route that passes it once, and is never more than the gates' total.
   A detour replaces a gate's routes in just the months from its first through its last.
 - Relief starts and stops in just the months that complete the lease's runs of consecutive months,
-  counted from its first month.
+  counted from its first month. Each month of a run that stops it has a baseline above 0, and traffic
+  at or above the threshold.
 - With the same `first_month`, leaving off a kiosk's earlier accounts never changes a later line.
 - The rent is never below the percentage of sales, rounded to the nearest cent.
 - The minimum falls only in a month of relief, and by the share of traffic that was lost. Relief

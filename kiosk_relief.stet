@@ -40,3 +40,6 @@ pub type Settlement = rent.Settlement
 pub type Problem = airport.Problem
 pub type TrafficProblem = traffic.Problem
 pub type AccountsProblem = kiosk.Problem
+
+// What a ReliefTerms makes of one month's traffic.
+pub type Standing = relief.Standing

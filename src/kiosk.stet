@@ -157,7 +157,7 @@ fn Kiosk.traffic_history(self, gates: [Gate]) -> List<Traffic> {
 
 fn Lease.months_in_relief(self, history: [Traffic]) -> List<Bool> {
   claim result.size == history.size and every at in 0..history.size {
-    relief.follows_terms(@relief, history.map(traffic => @relief.is_low(traffic)), result, at)
+    relief.follows_terms(@relief, history.map(traffic => @relief.standing(traffic)), result, at)
   }
 
   // A vendor only loses relief once passengers have been seen to come back, for long enough.
@@ -171,7 +171,7 @@ fn Lease.months_in_relief(self, history: [Traffic]) -> List<Bool> {
     }
   }
 
-  @relief.months_in_relief(history.map(traffic => @relief.is_low(traffic)))
+  @relief.months_in_relief(history.map(traffic => @relief.standing(traffic)))
 }
 
 // Says that a line's amounts come from this account and this lease. Settlement's own claims then

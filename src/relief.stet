@@ -17,40 +17,54 @@ pub fn Terms.is_low(self, traffic: Traffic) -> Bool {
   i128(traffic.actual) * whole < i128(traffic.baseline) * i128(@threshold.units)
 }
 
-// Says that the `length` months that end with month `last` were all low, or if `is_low` is false,
-// that none of them was.
-pub spec fn ends_run(lows: [Bool], last: Int, length: Int, is_low: Bool) -> Bool {
-  length <= last + 1 <= lows.size
-    and every month in last + 1 - length..last + 1 { lows[month] == is_low }
+// Which kind of run a month counts toward. One whose baseline is 0 shows nothing either way.
+pub type Standing = low | recovered | no_baseline
+
+pub fn Terms.standing(self, traffic: Traffic) -> Standing {
+  claim (result == :low) == @is_low(traffic)
+  claim (result == :no_baseline) == (traffic.baseline == 0)
+
+  if traffic.baseline == 0 { :no_baseline } else if @is_low(traffic) { :low } else { :recovered }
 }
 
-// Takes whether each of a series of consecutive months was low, and returns whether each has
+// Says that the `length` months that end with month `last` all had this standing.
+pub spec fn ends_run(standings: [Standing], last: Int, length: Int, standing: Standing) -> Bool {
+  length <= last + 1 <= standings.size
+    and every month in last + 1 - length..last + 1 { standings[month] == standing }
+}
+
+// Takes the standing of each of a series of consecutive months, and returns whether each has
 // relief. A change takes effect in the month that completes its run.
-pub fn Terms.months_in_relief(self, lows: [Bool]) -> List<Bool> {
-  claim result.size == lows.size
-  claim every month in 0..lows.size { follows_terms(self, lows, result, month) }
+pub fn Terms.months_in_relief(self, standings: [Standing]) -> List<Bool> {
+  claim result.size == standings.size
+  claim every month in 0..standings.size { follows_terms(self, standings, result, month) }
 
   // The airport never gives relief to a kiosk that hasn't had enough low months.
-  claim every month in 0..lows.size {
+  claim every month in 0..standings.size {
     if result[month] {
-      lows[..month + 1].count(is_low => is_low) >= @months_to_start
+      standings[..month + 1].count(standing => standing == :low) >= @months_to_start
     }
   }
 
-  // A vendor never loses relief in a low month, and never gains it in another.
-  claim every month in 1..lows.size {
-    if result[month] != result[month - 1] { result[month] == lows[month] }
+  // A vendor only gains relief in a low month, and only loses it in a recovered one.
+  claim every month in 1..standings.size {
+    if result[month] != result[month - 1] {
+      standings[month] == if result[month] { :low } else { :recovered }
+    }
   }
 
   var in_relief = List<Bool>(), is_on = false
   var run = 0  // How many months in a row have counted toward a change.
-  for month, is_low in lows {
+  for month, standing in standings {
     // `run` is the whole of the current run, and is still too short to change anything.
     invariant 0 <= run <= month and run < (if is_on { @months_to_stop } else { @months_to_start })
-    invariant every earlier in month - run..month { lows[earlier] != is_on }
-    invariant run == month or lows[month - run - 1] == is_on
+    invariant every earlier in month - run..month {
+      counts_toward_change(standings[earlier], is_on)
+    }
 
-    run = if is_low != is_on { run + 1 } else { 0 }
+    invariant run == month or not counts_toward_change(standings[month - run - 1], is_on)
+
+    run = if counts_toward_change(standing, is_on) { run + 1 } else { 0 }
     if run == (if is_on { @months_to_stop } else { @months_to_start }) {
       is_on = not is_on
       run = 0
@@ -62,13 +76,22 @@ pub fn Terms.months_in_relief(self, lows: [Bool]) -> List<Bool> {
   in_relief
 }
 
+fn counts_toward_change(standing: Standing, in_relief: Bool) -> Bool {
+  standing == if in_relief { :recovered } else { :low }
+}
+
 // The lease's rule for one month: relief changes when a run is complete, and at no other time.
-pub spec fn follows_terms(terms: Terms, lows: [Bool], in_relief: [Bool], month: Int) -> Bool {
+pub spec fn follows_terms(
+  terms: Terms,
+  standings: [Standing],
+  in_relief: [Bool],
+  month: Int,
+) -> Bool {
   0 <= month < in_relief.size
     and in_relief[month]
       == if month > 0 and in_relief[month - 1] {
-        not ends_run(lows, month, terms.months_to_stop, false)
+        not ends_run(standings, month, terms.months_to_stop, :recovered)
       } else {
-        ends_run(lows, month, terms.months_to_start, true)
+        ends_run(standings, month, terms.months_to_start, :low)
       }
 }

@@ -1,7 +1,13 @@
-// In `lows`, an L is a low month. In the result, an R is a month with relief.
-fn timeline(lows: Str, start: MonthCount, stop: MonthCount) -> Text {
+table standing_of(letter: u8) -> Standing {
+  'L'  => :low
+  '0'  => :no_baseline
+  else => :recovered
+}
+
+// `months` has a letter for each month. In the result, an R is a month with relief.
+fn timeline(months: Str, start: MonthCount, stop: MonthCount) -> Text {
   terms = Terms { threshold: 80, months_to_start: start, months_to_stop: stop }
-  in_relief = terms.months_in_relief(lows.bytes.map(letter => letter == 'L'))
+  in_relief = terms.months_in_relief(months.bytes.map(standing_of))
   in_relief.map(is_on => if is_on { "R" } else { "." }).join("")
 }
 
@@ -14,6 +20,12 @@ test "relief starts and stops in the month that completes a run" {
 test "a broken run counts for nothing" {
   expect timeline("LL.LL.LL", start: 3, stop: 2) == "........"
   expect timeline("LLL.L.L..", start: 3, stop: 2) == "..RRRRRR."
+}
+
+test "a month with a baseline of 0 breaks either run, and leaves relief as it was" {
+  expect timeline("L0L0LL", start: 2, stop: 2) == ".....R"
+  expect timeline("LL.0.0..", start: 2, stop: 2) == ".RRRRRR."
+  expect timeline("00L00.00", start: 1, stop: 1) == "..RRR..."
 }
 
 test "a second closure needs a full run of its own" {
@@ -31,4 +43,11 @@ test "traffic is low only below the threshold" {
   expect not terms.is_low(Traffic { actual: 800, baseline: 1_000 })
   expect not terms.is_low(Traffic { actual: 0, baseline: 0 })
   expect not terms.is_low(Traffic { actual: Int.max_value(), baseline: Int.max_value() })
+}
+
+test "a month has recovered only if it has a baseline, and reaches the threshold" {
+  terms = Terms { threshold: 80, months_to_start: 1, months_to_stop: 1 }
+  expect terms.standing(Traffic { actual: 799, baseline: 1_000 }) == :low
+  expect terms.standing(Traffic { actual: 800, baseline: 1_000 }) == :recovered
+  expect terms.standing(Traffic { actual: each(0, 800), baseline: 0 }) == :no_baseline
 }
