@@ -322,3 +322,38 @@ test "months with a baseline of 0 don't end relief while the pier is shut" with 
       == CommandResult { stdout: "{shut_twice_statement}\n" }
   })
 }
+
+test "a route with no places is refused" with scenarios {
+  with_tool(() => {
+    expect_refusal(example_with("gates.0.routes.0.via", "[]"), "gate A1: a route has no places")
+  })
+}
+
+test "a kiosk that's only on routes that nobody walks is refused" with scenarios {
+  var records = example_with("gates.0", none)
+  records = edited(records, "gates.0.routes.0.share", "100")
+  records = edited(records, "gates.0.routes.1.share", "0")
+  detours = `[{"from": "2090-01", "routes": [{"via": ["security", "pier A", "pier B"]}]}]`
+  records = edited(records, "gates.0.detours", detours)
+  with_tool(() => expect_refusal(records, "kiosk Pier A Coffee: no route passes it"))
+}
+
+test "a kiosk is settled though a detour keeps everyone away throughout" with scenarios {
+  detours = `[{"from": "2025-06", "routes": [{"via": ["security", "bridge", "pier B"]}]}]`
+  accounts =
+    ["01", "02", "03"].map(month => `{"month": "2026-` + month + `", "sales": 2500, "paid": 9000}`)
+  var records = example_with("gates.0", none)
+  records = edited(records, "gates.0.detours", detours)
+  records = edited(records, "kiosks.0.accounts", "[{accounts.join(",")}]")
+  expected = """
+    Pier A Coffee
+    month    traffic  baseline    lost  low  relief   minimum  of sales      rent      paid     credit   due
+    2026-01        0    50,000  50,000  yes      no  9,000.00    300.00  9,000.00  9,000.00       0.00  0.00
+    2026-02        0    50,000  50,000  yes     yes      0.00    300.00    300.00  9,000.00   8,700.00  0.00
+    2026-03        0    50,000  50,000  yes     yes      0.00    300.00    300.00  9,000.00   8,700.00  0.00
+    total                                                                                    17,400.00  0.00
+    """
+  with_tool(() => {
+    expect run_command("", input: records) == CommandResult { stdout: "{expected}\n" }
+  })
+}
