@@ -3,7 +3,7 @@ must not panic
 
 import json { Json }
 import time { YearMonth }
-import ./kiosk { Kiosk, Line, has_sound_accounts }
+import ./kiosk { Kiosk, Line, has_sound_accounts, is_on_a_route }
 import ./traffic { Gate, adds_up }
 import ./units { Amount, Money, Passengers, are_distinct }
 
@@ -127,18 +127,21 @@ spec fn goes_through(gate: Gate, place: Text) -> Bool {
     or gate.detours.any(detour => detour.routes.any(route => route.via.has(place)))
 }
 
-spec fn is_walked(gates: [Gate], place: Text) -> Bool {
-  gates.any(gate => goes_through(gate, place))
+spec fn has_empty_route(gate: Gate) -> Bool {
+  gate.routes.any(route => route.via.is_empty())
+    or gate.detours.any(detour => detour.routes.any(route => route.via.is_empty()))
 }
 
-// Says that no place is misspelled, and that some route or detour passes each kiosk.
+// Says that every route has places, that none is misspelled, and that each kiosk is on a route.
 spec fn has_sound_places(airport: Airport) -> Bool {
-  every place: Text {
-    if is_walked(airport.gates, place) { airport.places.has(place) }
+  every gate in airport.gates {
+    not has_empty_route(gate) and every place: Text {
+      if goes_through(gate, place) { airport.places.has(place) }
+    }
   }
     and every tenant in airport.kiosks {
       tenant.frontage.all(place => airport.places.has(place))
-        and tenant.frontage.any(place => is_walked(airport.gates, place))
+        and is_on_a_route(tenant, airport.gates)
     }
 }
 
@@ -154,7 +157,10 @@ fn Airport.check_places(self) {
   known = Set.of(@places)
   var walked = Set<Text>()
   for at, gate in @gates {
-    invariant every place: Text { walked.has(place) == is_walked(@gates[..at], place) }
+    invariant every place: Text {
+      walked.has(place) == @gates[..at].any(each => goes_through(each, place))
+    }
+
     invariant every place in walked { known.has(place) }
 
     on_routes = places_on_routes(gate)

@@ -4,7 +4,7 @@ must not panic
 import time { YearMonth }
 import ./relief
 import ./rent { Settlement }
-import ./traffic { Catchment, Gate, is_countable, is_footfall }
+import ./traffic { Catchment, Gate, Route, is_countable, is_during, is_footfall }
 import ./units { Money, Passengers, Percent, Traffic, are_distinct, is_nearest, whole }
 
 // The traffic that the lease assumed.
@@ -172,6 +172,28 @@ fn Lease.months_in_relief(self, history: [Traffic]) -> List<Bool> {
   }
 
   @relief.months_in_relief(history.map(traffic => @relief.standing(traffic)))
+}
+
+spec fn is_in_baseline_year(kiosk: Kiosk, month: YearMonth) -> Bool {
+  kiosk.lease.baseline is :year_starting(start) and 0 <= start.months_until(month) < 12
+}
+
+spec fn bring_passengers(routes: [Route], kiosk: Kiosk) -> Bool {
+  routes.any(route => route.share > 0 and route.via.any(place => kiosk.frontage.has(place)))
+}
+
+// Says that a share of some gate's passengers are routed past the kiosk, either usually, or in a
+// month of its baseline year or its lease. Otherwise its lack of traffic shows no loss.
+pub spec fn is_on_a_route(kiosk: Kiosk, gates: [Gate]) -> Bool {
+  gates.any(
+    gate => bring_passengers(gate.routes, kiosk)
+      or gate.detours.any(
+        detour => bring_passengers(detour.routes, kiosk) and any month: YearMonth {
+          is_during(detour, month)
+            and (is_in_baseline_year(kiosk, month) or is_lease_month(kiosk, month))
+        }
+      )
+  )
 }
 
 // Says that a line's amounts come from this account and this lease. Settlement's own claims then

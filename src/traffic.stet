@@ -18,7 +18,7 @@ pub data Detour { from: YearMonth, through: YearMonth? = none, routes: Routes }
   where from <= (through else from), "ends before it begins"
 
 // Says that `month` is the detour's first month or its last, or is between them.
-spec fn is_during(detour: Detour, month: YearMonth) -> Bool {
+pub spec fn is_during(detour: Detour, month: YearMonth) -> Bool {
   detour.from.months_until(month) >= 0
     and if detour.through is some(last) { month.months_until(last) >= 0 } else { true }
 }
