@@ -15,10 +15,6 @@ SPEC.md is silent on these. Each has the answer that the program gives today.
    holds in every month of relief, including those in which traffic is recovering.
 5. **Does the cause of a loss matter?** No. Counts by gate can't tell a closure from a quiet month.
 6. **Is the minimum monthly or yearly?** Monthly. Each month is settled alone, with no yearly true-up.
-8. **Is a kiosk on a route if nobody takes that route?** Yes. A route with a share of 0 is enough,
-   and so is a detour outside its months. The kiosk then has no traffic, and can get full relief
-   against an agreed baseline. Refusing it would also refuse a corridor that really was closed
-   throughout.
 11. **Is a connecting passenger one passenger?** Someone who's in the counts of both an arrival gate
     and a departure gate is two, since counts by gate can't tell. For rule 1 below, the counts have
     to put each passenger at one gate.
@@ -48,6 +44,6 @@ SPEC.md is silent on these. Each has the answer that the program gives today.
 - Sales and payments can't be negative.
 - A month's own `minimum` is for that month alone, so after a rise each later month needs one too.
 - A JSON field that isn't known is refused.
-- A kiosk that no route or detour passes is refused, since its gates were probably left out. One
-  place of its frontage is enough.
+- A kiosk with no accounts has no months in its lease, so a detour only puts it on a route during its
+  baseline year.
 - If any record is refused, no kiosk gets a statement.

@@ -36,11 +36,11 @@ Many detours slow it down: with one for every gate in every month, it takes abou
 | Field | Meaning |
 |-|-|
 | `places` | Every name that a route or a frontage may use. |
-| `gates[].routes` | The whole walks that the gate's passengers take: the places in `via`, and a `share` in percent (100 if it's left out). The shares add up to 100. |
+| `gates[].routes` | The whole walks that the gate's passengers take: the places in `via`, and a `share` in percent (100 if it's left out). Every route needs at least one place, and the shares add up to 100. |
 | `gates[].detours` | Optional. Other `routes` that apply `from` one month `through` another, or for good if there's no `through`. They may not overlap. |
 | `gates[].passengers` | A count for every month from a lease's first through its last account, and for the baseline months that those are compared with. A closed gate has 0. |
 | `total_passengers` | Optional. The airport's published totals, in the form of a gate's `passengers`. For each month that it lists, every gate needs a count, and the counts must add up to exactly that total. **In a month with no total, a gate that's left out can go unnoticed,** and make the credit wrong. |
-| `kiosks[].frontage` | The places from which a passenger can step up to the kiosk. |
+| `kiosks[].frontage` | The places from which a passenger can step up to the kiosk. A route with a share above 0 has to pass at least one of them. It must be one of a gate's usual routes, or in a detour that covers a month of the kiosk's baseline year or a month from its lease's first through its last account. |
 | `lease.minimum`, `lease.percent_of_sales` | The monthly minimum, and the airport's share of sales. |
 | `lease.baseline` | The traffic that the lease assumed: `{"agreed": 50000}` each month, or `{"year_starting": "2025-01"}` for the kiosk's own traffic in the same calendar month of that year. |
 | `lease.relief` | A month is low if its traffic is below `threshold` percent of the baseline. Relief starts with `months_to_start` low months in a row, and stops with `months_to_stop` in a row at or above it. A month whose baseline is 0 is neither: it breaks both kinds of run, leaves relief on or off as it was, and keeps its full minimum. |
@@ -79,8 +79,9 @@ In src/, `traffic` counts passengers, `relief` finds the months of relief, `rent
 statements if and only if all of these hold:
 - No gate or kiosk is listed twice.
 - In each month that has a total, every gate has a count, and the counts add up to that total.
-- Every place on a route, a detour or a frontage is in `places`, and some route or detour passes at
-  least one place of each kiosk's frontage.
+- Every route has a place, and every place on a route, a detour or a frontage is in `places`.
+- Each kiosk is passed by a route with a share above 0, which is a usual one, or is in a detour during
+  the kiosk's baseline year or its lease's months.
 - Each kiosk's accounts are for consecutive months. If it has any, its lease begins no later than the
   first of them, and after its baseline year if it has one.
 - Every gate has a count for each month from a lease's first through its last account, and for the

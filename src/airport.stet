@@ -24,6 +24,7 @@ pub type Problem =
   | repeated_gate(Text)
   | repeated_kiosk(Text)
   | bad_total(traffic.Problem)
+  | empty_route(gate: Text)
   | unknown_on_route(gate: Text, place: Text)
   | unknown_frontage(kiosk: Text, place: Text)
   | on_no_route(kiosk: Text)
@@ -37,6 +38,7 @@ Problem is Shown {
       :repeated_gate(name) => "gate {name} is listed twice"
       :repeated_kiosk(name) => "kiosk {name} is listed twice"
       :bad_total(problem) => "{problem}"
+      :empty_route(name) => "gate {name}: a route has no places"
       :unknown_on_route(name, place) => "gate {name}: \"{place}\" isn't one of the places"
       :unknown_frontage(name, place) => "kiosk {name}: \"{place}\" isn't one of the places"
       :on_no_route(name) => "kiosk {name}: no route passes it, so its traffic can't be measured"
@@ -145,31 +147,26 @@ spec fn has_sound_places(airport: Airport) -> Bool {
     }
 }
 
-fn places_on_routes(gate: Gate) -> List<Text> {
-  claim every place: Text { result.has(place) == goes_through(gate, place) }
+fn check_routes(gate: Gate, known: Set<Text>) {
+  claim succeeds
+    == (not has_empty_route(gate) and every place: Text {
+      if goes_through(gate, place) { known.has(place) }
+    })
 
-  (gate.routes + gate.detours.flat_map(detour => detour.routes)).flat_map(route => route.via)
+  routes = gate.routes + gate.detours.flat_map(detour => detour.routes)
+  if routes.flat_map(route => route.via).first_where(place => not known.has(place)) is some(place) {
+    fail Problem.unknown_on_route(gate.name, place)
+  }
+
+  // Its passengers would pass no kiosk, and look like lost traffic.
+  if routes.any(route => route.via.is_empty()) { fail Problem.empty_route(gate.name) }
 }
 
 fn Airport.check_places(self) {
   claim succeeds == has_sound_places(self)
 
   known = Set.of(@places)
-  var walked = Set<Text>()
-  for at, gate in @gates {
-    invariant every place: Text {
-      walked.has(place) == @gates[..at].any(each => goes_through(each, place))
-    }
-
-    invariant every place in walked { known.has(place) }
-
-    on_routes = places_on_routes(gate)
-    if on_routes.first_where(place => not known.has(place)) is some(place) {
-      fail Problem.unknown_on_route(gate.name, place)
-    }
-
-    walked.extend(on_routes)
-  }
+  for gate in @gates { check_routes(gate, known) }
 
   for each in @kiosks {
     for place in each.frontage {
@@ -177,7 +174,11 @@ fn Airport.check_places(self) {
     }
 
     // Its gates were probably left out, and it would seem to have lost every passenger.
-    if not each.frontage.any(place => walked.has(place)) { fail Problem.on_no_route(each.name) }
+    if not each.has_route(@gates) {
+      // Months that are out of order can hide the detour that passes it, so name those first.
+      each.check_order() catch e { fail Problem.bad_accounts(each.name, e) }
+      fail Problem.on_no_route(each.name)
+    }
   }
 }
 

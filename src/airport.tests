@@ -103,6 +103,89 @@ test "a kiosk that no route passes is refused" {
   expect Airport { ..sample(), gates: [] }.settle() fails :on_no_route("hall")
 }
 
+test "a route with no places is refused, whatever its share or its dates" {
+  share = units.Percentage(each(0, 40, 100))
+  var routes = [Route { share, via: [] }, Route { share: 100 - share, via: ["B"] }]
+  if each(false, true) { routes.reverse() }
+
+  var usual = sample(), detoured = sample()
+  usual.gates[1].routes = copy routes
+  expect usual.settle() fails :empty_route("B1")
+
+  from = YearMonth { year: each(2020, 2026, 2090), month: 6 }
+  detoured.gates[1].detours = [Detour { from, through: from, routes: copy routes }]
+  expect detoured.settle() fails :empty_route("B1")
+}
+
+test "a route only puts a kiosk on the map if it has a share" {
+  share: units.Percent = each(0, 0.01)
+  routes = [Route { share, via: ["lounge", "B"] }, Route { share: 100 - share, via: ["B"] }]
+  var airport = Airport { ..sample(), kiosks: [kiosk_at("lounge", 100)] }
+  if each(false, true) {
+    airport.gates[1].routes = copy routes
+  } else {
+    airport.gates[1].detours = [Detour { from: may, routes: copy routes }]
+  }
+
+  if share > 0 {
+    expect traffic_of(airport.settle()[0]) == [0, 0]
+  } else {
+    expect airport.settle() fails :on_no_route("lounge")
+  }
+}
+
+// Only `detour` passes the lounge. Its baseline year is 2024, its lease begins in March 2026, and
+// its accounts are for May and June.
+fn lounge_reached_by(detour: Detour) -> Airport {
+  start = YearMonth { year: 2024, month: 1 }
+  var airport = Airport { ..sample(), kiosks: [kiosk_at("lounge", 100)] }
+  airport.kiosks[0].lease.baseline = :year_starting(start)
+  airport.kiosks[0].lease.first_month = YearMonth { year: 2026, month: 3 }
+  for edit gate in airport.gates {
+    gate.passengers = Map.of(start.through(june), month => (month, 9))
+  }
+
+  airport.gates[1].detours = [detour]
+  airport
+}
+
+test "a detour only counts if it covers a month of the baseline year or of the lease" {
+  // This has a letter for each month from December 2023, which is a Y if the month counts.
+  counted = ".YYYYYYYYYYYY..............YYYY."
+  months = YearMonth { year: 2023, month: 12 }.through(YearMonth { year: 2026, month: 7 })
+  first = each(0..months.size)
+  end = each(first + 1..=months.size)
+  through = if end == months.size { none } else { some(months[end - 1]) }
+  routes = [Route { via: ["lounge"] }]
+  airport = lounge_reached_by(Detour { from: months[first], through, routes: copy routes })
+  if counted[first..end].has('Y') {
+    expect airport.settle()[0].lines.size == 2
+  } else {
+    expect airport.settle() fails :on_no_route("lounge")
+  }
+}
+
+test "with no accounts, a detour only counts in the baseline year" {
+  from = YearMonth { year: each(2024, 2025), month: 12 }
+  var airport = lounge_reached_by(Detour { from, routes: [Route { via: ["lounge"] }] })
+  airport.kiosks[0].accounts.clear()
+  if from.year == 2024 {
+    expect airport.settle()[0].lines.is_empty()
+  } else {
+    expect airport.settle() fails :on_no_route("lounge")
+  }
+}
+
+test "months that are out of order aren't reported as a missing route" {
+  var airport = lounge_reached_by(Detour { from: june, routes: [Route { via: ["lounge"] }] })
+  airport.kiosks[0].accounts.reverse()
+  expect airport.settle() fails :bad_accounts("lounge", :not_consecutive(_, _))
+
+  airport.kiosks[0].accounts.reverse()
+  airport.kiosks[0].lease.first_month = YearMonth { year: 2027, month: 3 }
+  expect airport.settle() fails :bad_accounts("lounge", :first_month_too_late(_, _))
+}
+
 test "a problem with a kiosk's months names the kiosk" {
   var airport = sample()
   airport.kiosks[1].accounts.reverse()

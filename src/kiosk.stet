@@ -4,7 +4,7 @@ must not panic
 import time { YearMonth }
 import ./relief
 import ./rent { Settlement }
-import ./traffic { Catchment, Gate, Route, is_countable, is_during, is_footfall }
+import ./traffic { Catchment, Detour, Gate, Route, is_countable, is_during, is_footfall }
 import ./units { Money, Passengers, Percent, Traffic, are_distinct, is_nearest, whole }
 
 // The traffic that the lease assumed.
@@ -125,15 +125,20 @@ spec fn is_lease_month(kiosk: Kiosk, month: YearMonth) -> Bool {
     and month.months_until(accounts[accounts.size - 1].month) >= 0
 }
 
+// Returns the lease's first month, and how many months there are from it through the last account.
+fn Kiosk.lease_span(self) -> (YearMonth, Size)? {
+  last = try @accounts.last()
+  first = @lease.first_month else @accounts[0].month
+  (first, max(first.months_until(last.month) + 1, 0))
+}
+
 // Returns the months that runs are counted in, in order.
 fn Kiosk.lease_months(self) -> List<YearMonth> {
   claim every month: YearMonth { result.has(month) == is_lease_month(self, month) }
   claim every at, month in result { result[0].months_until(month) == at }
 
-  if @accounts.is_empty() { return [] }
-  first = @lease.first_month else @accounts[0].month
-  count = first.months_until(@accounts[@accounts.size - 1].month) + 1
-  months = List.filled_by(max(count, 0), at => first.plus_months(at) else never)
+  (first, count) = @lease_span() else return []
+  months = List.filled_by(count, at => first.plus_months(at) else never)
   prove every month: YearMonth {
     if is_lease_month(self, month) { months[first.months_until(month)] == month }
   }
@@ -196,6 +201,33 @@ pub spec fn is_on_a_route(kiosk: Kiosk, gates: [Gate]) -> Bool {
   )
 }
 
+internal fn Kiosk.has_route(self, gates: [Gate]) -> Bool {
+  claim result == is_on_a_route(self, gates)
+
+  gates.any(gate => @is_reached_by(gate.routes))
+    or gates.any(
+      gate => gate.detours.any(
+        detour => @is_measured_during(detour) and @is_reached_by(detour.routes)
+      )
+    )
+}
+
+fn Kiosk.is_reached_by(self, routes: [Route]) -> Bool {
+  claim result == bring_passengers(routes, self)
+
+  routes.any(route => route.share > 0 and route.passes(@frontage))
+}
+
+fn Kiosk.is_measured_during(self, detour: Detour) -> Bool {
+  claim result == any month: YearMonth {
+    is_during(detour, month) and (is_in_baseline_year(self, month) or is_lease_month(self, month))
+  }
+
+  if @lease.baseline is :year_starting(start) and detour.covers_any(start, 12) { return true }
+  (first, count) = @lease_span() else return false
+  detour.covers_any(first, count)
+}
+
 // Says that a line's amounts come from this account and this lease. Settlement's own claims then
 // fix the rent and the credit.
 spec fn is_priced_by(lease: Lease, account: Account, line: Line) -> Bool {
@@ -242,6 +274,21 @@ pub spec fn has_sound_accounts(kiosk: Kiosk, gates: [Gate]) -> Bool {
     and every at in 1..accounts.size {
       accounts[at - 1].month.months_until(accounts[at].month) == 1
     }
+}
+
+// Checks that the accounts are for consecutive months, and don't begin before the lease does.
+internal fn Kiosk.check_order(self) {
+  for at in 1..@accounts.size {
+    previous = @accounts[at - 1].month
+    next = @accounts[at].month
+    if previous.months_until(next) != 1 { fail Problem.not_consecutive(previous, next) }
+  }
+
+  if @lease.first_month is some(first)
+      and @accounts.first() is some(account)
+      and first > account.month {
+    fail Problem.first_month_too_late(first, account.month)
+  }
 }
 
 // Returns a line for each of the kiosk's accounts. It has no relief before its lease's first month.
@@ -296,17 +343,7 @@ internal fn Kiosk.settle(self, gates: [Gate]) -> List<Line> {
     }
   }
 
-  for at in 1..@accounts.size {
-    previous = @accounts[at - 1].month
-    next = @accounts[at].month
-    if previous.months_until(next) != 1 { fail Problem.not_consecutive(previous, next) }
-  }
-
-  if @lease.first_month is some(first)
-      and @accounts.first() is some(account)
-      and first > account.month {
-    fail Problem.first_month_too_late(first, account.month)
-  }
+  @check_order()
 
   spec months = @lease_months()
   prove every at, account in @accounts { @accounts[0].month.months_until(account.month) == at }

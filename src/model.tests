@@ -16,7 +16,7 @@ const months: List<YearMonth> =
   YearMonth { year: 2024, month: 10 }.through(YearMonth { year: 2027, month: 3 })
 
 fn any_walk(edit rng: Rng) -> List<Text> {
-  List.filled_by(rng.below(5), _ => places[rng.below(places.size)])
+  List.filled_by(1 + rng.below(4), _ => places[rng.below(places.size)])
 }
 
 // Shares come in quarters, so that the model can follow a quarter of a passenger at a time.

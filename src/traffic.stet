@@ -7,7 +7,7 @@ import ./units { Passengers, Percent, are_distinct, is_nearest, whole }
 // One whole walk, and the share of a gate's passengers who take it.
 pub data Route { share: Percent = 100, via: List<Text> }
 
-fn Route.passes(self, frontage: [Text]) -> Bool { frontage.any(place => @via.has(place)) }
+internal fn Route.passes(self, frontage: [Text]) -> Bool { frontage.any(place => @via.has(place)) }
 
 // Each passenger takes exactly one of their gate's routes, so that none is lost or counted twice.
 pub type Routes = List<Route>
@@ -27,6 +27,16 @@ fn Detour.covers(self, month: YearMonth) -> Bool {
   claim result == is_during(self, month)
 
   if @through is some(last) { @from <= month <= last } else { @from <= month }
+}
+
+// Returns whether the detour covers any of the `count` months that begin with `first`.
+internal fn Detour.covers_any(self, first: YearMonth, count: Int) -> Bool {
+  claim result == any month: YearMonth {
+    is_during(self, month) and 0 <= first.months_until(month) < count
+  }
+
+  earliest = max(first, @from)
+  @covers(earliest) and first.months_until(earliest) < count
 }
 
 // Two periods overlap just when one of them begins during the other.
