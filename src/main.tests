@@ -357,3 +357,15 @@ test "a kiosk is settled though a detour keeps everyone away throughout" with sc
     expect run_command("", input: records) == CommandResult { stdout: "{expected}\n" }
   })
 }
+
+test "a kiosk or a gate that's listed again in another spelling is refused" with scenarios {
+  tenant = json.parse(example).at("kiosks").item(0).json()
+  respelled = edited(tenant, "name", `"pier a coffee "`)
+  with_tool(() => {
+    expect_refusal(
+      example_with("kiosks", "[{tenant},{respelled}]"),
+      "kiosk pier a coffee  is listed twice",
+    )
+    expect_refusal(example_with("gates.1.name", `" a1"`), "gate  a1 is listed twice")
+  })
+}
