@@ -52,6 +52,36 @@ test "a gate or a kiosk that's listed twice is refused" {
   }.settle() fails :repeated_kiosk("A")
 }
 
+// Returns the sample with these names for two of its gates, or else for two of its kiosks.
+fn sample_named(first: Str, second: Str, are_gates: Bool) -> Airport {
+  var airport = sample()
+  if are_gates {
+    airport.gates[0].name = first
+    airport.gates[1].name = second
+  } else {
+    airport.kiosks[0].name = first
+    airport.kiosks[2].name = second
+  }
+
+  airport
+}
+
+test "a name is a repeat whatever its case and its outer spaces" (name: Text, left: u8, right: u8) {
+  first = "{" ".repeat(left % 3)}z{name.upper_ascii()} "
+  second = " Z{name.lower_ascii()}{" ".repeat(right % 3)}"
+  expect sample_named(first, second, are_gates: true).settle() fails :repeated_gate(named)
+    and named == second
+  expect sample_named(first, second, are_gates: false).settle() fails :repeated_kiosk(named)
+    and named == second
+}
+
+test "names that differ in any other way are accepted, and kept as they were written" {
+  other = each(" CafÉ 1 ", "Café  1", "Café1", "Café 1\t", "\u{a0}Café 1")
+  statements = sample_named(" Café 1 ", other, are_gates: false).settle()
+  expect statements[0].kiosk == " Café 1 " and statements[2].kiosk == other
+  expect sample_named(" Café 1 ", other, are_gates: true).settle() == sample().settle()
+}
+
 test "a misspelled place is refused" {
   var airport = sample()
   airport.kiosks[0].frontage.push("Hall")

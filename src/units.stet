@@ -30,8 +30,11 @@ pub spec fn is_nearest(rounded: Int, numerator: Int, denominator: Int) -> Bool {
   -denominator < 2 * (rounded * denominator - numerator) <= denominator
 }
 
+// Says that any two names differ in more than the case of A to Z, and spaces at either end.
 pub spec fn are_distinct(names: [Text]) -> Bool {
   every i in 0..names.size {
-    every j in 0..i { names[i] != names[j] }
+    every j in 0..i {
+      names[i].trim_chars(" ").lower_ascii() != names[j].trim_chars(" ").lower_ascii()
+    }
   }
 }
