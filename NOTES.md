@@ -18,9 +18,6 @@ SPEC.md is silent on these. Each has the answer that the program gives today.
 11. **Is a connecting passenger one passenger?** Someone who's in the counts of both an arrival gate
     and a departure gate is two, since counts by gate can't tell. For rule 1 below, the counts have
     to put each passenger at one gate.
-12. **Are "A1" and "a1 " the same gate?** No. Names are compared exactly, so a gate that's repeated
-    in another spelling is counted twice, and a kiosk is credited twice. Names that differ only in
-    case or outer spaces could be refused instead.
 
 ## Rules that must always hold
 1. A passenger counts at most once for each kiosk, however often their walk passes it.
@@ -46,4 +43,6 @@ SPEC.md is silent on these. Each has the answer that the program gives today.
 - A JSON field that isn't known is refused.
 - A kiosk with no accounts has no months in its lease, so a detour only puts it on a route during its
   baseline year.
+- Only the space character is ignored at the ends of a name. A tab or a no-break space makes it
+  another name.
 - If any record is refused, no kiosk gets a statement.

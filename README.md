@@ -35,7 +35,8 @@ Many detours slow it down: with one for every gate in every month, it takes abou
 
 | Field | Meaning |
 |-|-|
-| `places` | Every name that a route or a frontage may use. |
+| `places` | Every name that a route or a frontage may use. Places are compared exactly. |
+| `gates[].name`, `kiosks[].name` | Two gates, or two kiosks, are refused as listed twice if their names differ only in the case of A to Z or in spaces at either end. Names are printed as written. |
 | `gates[].routes` | The whole walks that the gate's passengers take: the places in `via`, and a `share` in percent (100 if it's left out). Every route needs at least one place, and the shares add up to 100. |
 | `gates[].detours` | Optional. Other `routes` that apply `from` one month `through` another, or for good if there's no `through`. They may not overlap. |
 | `gates[].passengers` | A count for every month from a lease's first through its last account, and for the baseline months that those are compared with. A closed gate has 0. |
@@ -77,7 +78,7 @@ In src/, `traffic` counts passengers, `relief` finds the months of relief, `rent
 ## What's proved
 **Which records are accepted.** `Airport.settle` never overflows or panics, and it returns
 statements if and only if all of these hold:
-- No gate or kiosk is listed twice.
+- No gate or kiosk is listed twice, even in another case of A to Z or with spaces at either end.
 - In each month that has a total, every gate has a count, and the counts add up to that total.
 - Every route has a place, and every place on a route, a detour or a frontage is in `places`.
 - Each kiosk is passed by a route with a share above 0, which is a usual one, or is in a detour during

@@ -98,15 +98,17 @@ pub fn Airport.settle(self) -> List<Statement> fails Problem {
   @kiosks.map(each => statement_for(each, @gates))
 }
 
+// Returns the first name that repeats an earlier one, as it was written.
 fn first_repeated(names: [Text]) -> Text? {
   claim (result is none) == are_distinct(names)
 
+  keys = names.map(name => name.trim_chars(" ").lower_ascii())
   var seen = Set<Text>()
-  for at, name in names {
-    invariant every other: Text { seen.has(other) == names[..at].has(other) }
+  for at, key in keys {
+    invariant every other: Text { seen.has(other) == keys[..at].has(other) }
 
-    if seen.has(name) { return name }
-    seen.add(name)
+    if seen.has(key) { return names[at] }
+    seen.add(key)
   }
 
   none
