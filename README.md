@@ -106,6 +106,7 @@ statements if and only if all of these hold:
 - It decodes what it read, settles those records, and writes their statements in the form that was
   asked for. It stops early only if one of those steps fails. If it refuses the records, it writes
   no statement and exits with 1.
+- Standard output gets only the statements, or the help when it's asked for.
 - Once its options are accepted, it exits with 0 just when the statements were written. If writing
   them fails, it exits with 3.
 - The JSON reads back as the statements, with every kiosk, month and figure in its place.
@@ -120,6 +121,6 @@ proved to refuse just the detours that share a month. Decoding fails if a check 
 such a record in code panics, so test outside values first, as with `Routes.of` and `Money.of`.
 
 **Only tested:** reading the JSON, including the refusal of missing and unknown fields; which problem
-a refusal names, and its wording; exit code 2; the help; the speed; use from another project; the
+a refusal names, and its wording; exit code 2; the help's wording; the speed; use from another project; the
 tables; and the spelling of the JSON's field names and numbers. Every figure is also compared with a
 slow model that follows each passenger, in the library's result, the tables and the JSON.

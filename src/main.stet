@@ -25,19 +25,30 @@ fn deliver(output: Str) -> u8 {
   0
 }
 
+fn help_text(request: cli.Error) -> Text {
+  claim result.bytes == request.help.flat_map(line => "{line}\n".bytes)
+
+  request.help.map(line => "{line}\n").join("")
+}
+
 fn main() -> u8 {
   claim if io.write_stdout failed _ { result == 3 }
   claim if json.decode_strict<Airport> failed _ or Airport.settle failed _ { result == 1 }
   claim if cli.read<Options> returned _ { (result == 0) == (io.write_stdout returned _) }
 
   // It never gives up partway, unless a step fails.
+  claim cli.read<Options> called
+  claim after cli.read<Options>(_, _, _, _, _) failed stop {
+    stop.reason is not :help or io.write_stdout called
+  }
+
   claim after cli.read<Options>(_, _, _, _, _) returned _ { io.reader_or_stdin called }
   claim after io.reader_or_stdin(_) returned _ { io.Reader.read_all called }
   claim after io.Reader.read_all(_, _) returned _ { json.decode_strict<Airport> called }
   claim after json.decode_strict<Airport>(_, _, _) returned _ { Airport.settle called }
   claim after Airport.settle(_) returned _ { io.write_stdout called }
 
-  // It settles the records as they were read, and writes their statements once, as it was asked to.
+  // It settles the records as they were read.
   claim before json.decode_strict<Airport>(source, _, _) {
     last io.Reader.read_all returned input and source == input
   }
@@ -46,13 +57,17 @@ fn main() -> u8 {
     last json.decode_strict<Airport> returned decoded and identical(decoded, airport)
   }
 
+  // It writes nothing but the help, if that was asked for, or the statements in the chosen form.
   claim io.write_stdout.calls.size <= 1
   claim before io.write_stdout(bytes) {
-    cli.read<Options> failed _ or any cli.read<Options>(_, _, _, _, _) returned asked {
-      any Airport.settle(_) returned settled {
-        bytes == (if asked.json { report.as_json(settled) } else { report.tables(settled) }).bytes
-      }
+    any cli.read<Options>(_, _, _, _, _) failed stop {
+      stop.reason is :help and bytes == help_text(stop).bytes
     }
+      or any cli.read<Options>(_, _, _, _, _) returned asked {
+        any Airport.settle(_) returned settled {
+          bytes == (if asked.json { report.as_json(settled) } else { report.tables(settled) }).bytes
+        }
+      }
   }
 
   // Nothing is printed in a way that can't report a failure. Only the help could get past that.
@@ -60,7 +75,7 @@ fn main() -> u8 {
   claim before cli.read<Options>(_, _, _, _, prints_help) { not prints_help }
 
   options = cli.read<Options>("kiosk-relief", prints_help: false) catch e {
-    if e.reason is :help { return deliver(e.help.map(line => "{line}\n").join("")) }
+    if e.reason is :help { return deliver(help_text(e)) }
     return report_error(2, "{e} (see --help)")
   }
 

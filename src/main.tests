@@ -78,6 +78,11 @@ test "a wrong option exits with 2" with scenarios {
       exit_code: 2,
       stderr: "kiosk-relief: unknown option --jsno. Did you mean --json? (see --help)\n",
     }
+
+    expect run_command("--nope") == CommandResult {
+      exit_code: 2,
+      stderr: "kiosk-relief: unknown option --nope (see --help)\n",
+    }
   })
 }
 
