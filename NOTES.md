@@ -1,23 +1,7 @@
 # Notes
 
 ## Open questions
-SPEC.md is silent on these. Each has the answer that the program gives today.
-
-1. **Is relief backdated?** No. If a lease needs three low months, the third is the first with
-   relief, and the first two stay at full rent. In the same way, the month that completes the
-   recovery is the first without relief.
-2. **Has traffic that's exactly at the threshold crossed it?** It isn't low. It breaks a run of low
-   months, and counts toward recovery.
-3. **What is lost traffic measured against?** A baseline that the lease fixes: the same calendar
-   month of a named year, or an agreed monthly figure. It doesn't roll forward, or a closure in its
-   second year would be compared with itself.
-4. **How far does the minimum fall?** By the share of the baseline that was lost in that month. This
-   holds in every month of relief, including those in which traffic is recovering.
-5. **Does the cause of a loss matter?** No. Counts by gate can't tell a closure from a quiet month.
-6. **Is the minimum monthly or yearly?** Monthly. Each month is settled alone, with no yearly true-up.
-11. **Is a connecting passenger one passenger?** Someone who's in the counts of both an arrival gate
-    and a departure gate is two, since counts by gate can't tell. For rule 1 below, the counts have
-    to put each passenger at one gate.
+None.
 
 ## Rules that must always hold
 1. A passenger counts at most once for each kiosk, however often their walk passes it.
@@ -28,12 +12,24 @@ SPEC.md is silent on these. Each has the answer that the program gives today.
 4. Relief never raises the rent, and a month without relief keeps its full minimum.
 5. A vendor is credited exactly what they paid above the resettled rent, and never money that they
    didn't pay.
-6. A missing or contradictory record is refused. It's never read as lost traffic.
+6. A missing or contradictory record is refused. It's never read as lost traffic. A gate that's left
+   out altogether can only be caught by a total, or by a kiosk that's then on no route.
 7. No statement comes from gates whose counts disagree with a total that the records give.
 8. With the same `first_month`, leaving off a kiosk's earlier accounts never changes a later month's
    line.
 
 ## Other rules
+- Relief isn't backdated. If a lease needs three low months, the third is the first with relief. The
+  month that completes the recovery is the first without it.
+- Traffic that's exactly at the threshold isn't low. It breaks a run of low months, and counts toward
+  recovery.
+- Lost traffic is measured against a baseline that the lease fixes, and that doesn't roll forward.
+- The minimum falls by the share of the baseline that was lost, in every month of relief, including
+  those in which traffic is recovering.
+- The cause of a loss doesn't matter, since counts by gate can't tell a closure from a quiet month.
+- The minimum is monthly. Each month is settled alone, with no yearly true-up.
+- A connecting passenger who's in the counts of two gates is two passengers. For rule 1 above, the
+  counts have to put each passenger at one gate.
 - A month's traffic is rounded once, to the nearest passenger, and that's the figure that is compared
   with the threshold. Money is rounded to the nearest cent. Halves go up.
 - An overpayment is credited even in a month without relief. One month's credit isn't set against
