@@ -35,6 +35,7 @@ def kiosk(number):
             "percent_of_sales": 10,
             "baseline": {"year_starting": MONTHS[0]},
             "relief": {"threshold": 80, "months_to_start": 3, "months_to_stop": 3},
+            "first_month": SETTLED[0],
         },
         "accounts": [{"month": m, "sales": 10_000, "paid": 9000} for m in SETTLED],
     }
@@ -45,6 +46,9 @@ airport = {
     "places": ["hall", "train"] + [f"pier {pier} bay {bay}" for pier, bay in bays],
     "gates": [gate(pier, number) for pier, number in bays],
     "kiosks": [kiosk(number) for number in range(KIOSKS)],
+}
+airport["total_passengers"] = {
+    month: sum(each["passengers"][month] for each in airport["gates"]) for month in MONTHS
 }
 with open("airport.json", "w") as file:
     json.dump(airport, file)
@@ -68,3 +72,16 @@ with subprocess.Popen(command, stdout=subprocess.PIPE, stderr=subprocess.PIPE) a
     program.stdout.close()
     assert b"the output is incomplete" in program.stderr.read()
     assert program.wait() == 3
+
+# With accounts from the middle of the closure, every kiosk's months are as they were.
+for each in airport["kiosks"]:
+    each["accounts"] = each["accounts"][-12:]
+later = subprocess.check_output(command[:1] + ["--json"], input=json.dumps(airport).encode())
+for statement, rest in zip(statements, json.loads(later, parse_float=Decimal), strict=True):
+    assert rest["months"] == statement["months"][-12:], statement["kiosk"]
+
+# One gate in 250 is left out.
+airport["gates"].pop(0)
+refusal = subprocess.run(command[:1], input=json.dumps(airport), capture_output=True, text=True)
+assert (refusal.returncode, refusal.stdout) == (1, "")
+assert "2020-01 add up to 4980000, but total_passengers has 5000000" in refusal.stderr
