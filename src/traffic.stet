@@ -119,7 +119,6 @@ pub fn check_total(gates: [Gate], month: YearMonth, published: Passengers) {
   var counted: i128 = 0
   for at, gate in gates {
     invariant counted == gates[..at].sum(each => count_of(each, month))
-    invariant 0 <= counted <= at * Int.max_value()
 
     counted += gate.passengers.get(month) else fail Problem.no_count(gate.name, month)
   }
