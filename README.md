@@ -121,6 +121,7 @@ proved to refuse just the detours that share a month. Decoding fails if a check 
 such a record in code panics, so test outside values first, as with `Routes.of` and `Money.of`.
 
 **Only tested:** reading the JSON, including the refusal of missing and unknown fields; which problem
-a refusal names, and its wording; exit code 2; the help's wording; the speed; use from another project; the
-tables; and the spelling of the JSON's field names and numbers. Every figure is also compared with a
-slow model that follows each passenger, in the library's result, the tables and the JSON.
+a refusal names, such as the earliest month with a wrong total, and its wording; exit code 2; the
+help's wording; the speed; use from another project; the tables; and the spelling of the JSON's field
+names and numbers. Every figure is also compared with a slow model that follows each passenger, in
+the library's result, the tables and the JSON.
