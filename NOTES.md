@@ -11,12 +11,14 @@ None.
 3. Relief never takes the rent below the percentage owed on actual sales.
 4. Relief never raises the rent, and a month without relief keeps its full minimum.
 5. A vendor is credited exactly what they paid above the resettled rent, and never money that they
-   didn't pay.
+   didn't pay. In a final lease year that's the year's rent, and what was refunded isn't paid.
 6. A missing or contradictory record is refused. It's never read as lost traffic. A gate that's left
    out altogether can only be caught by a total, or by a kiosk that's then on no route.
 7. No statement comes from gates whose counts disagree with a total that the records give.
 8. With the same `first_month`, leaving off a kiosk's earlier accounts never changes a later month's
-   line.
+   line. Leaving off only part of a refunded year is refused.
+9. Adding later accounts never changes a final year, or any of its months' lines.
+10. A year's rent is never below its percentage rent, and never above the sum of its months' rents.
 
 ## Other rules
 - Relief isn't backdated. If a lease needs three low months, the third is the first with relief. The
@@ -27,13 +29,21 @@ None.
 - The minimum falls by the share of the baseline that was lost, in every month of relief, including
   those in which traffic is recovering.
 - The cause of a loss doesn't matter, since counts by gate can't tell a closure from a quiet month.
-- The minimum is monthly. Each month is settled alone, with no yearly true-up.
+- A month's line is always settled alone. With `year_ends`, a final year is then trued up, and the
+  totals are the sums of the years. Nothing carries from one year to another.
+- `year_ends` needs `first_month` even if the kiosk has no accounts. `last_month` is only compared
+  with the accounts, so it's ignored if there are none, as `first_month` is.
+- A lease with no `year_ends` has no final year, so any `refunded` above 0 is refused. A `refunded` of
+  0 is accepted on any account.
+- A refund above a year's credit is accepted, up to the year's payments, and the excess is due.
+- A year is refused as too large if the sum of any of its months' amounts is, even the rents before
+  the true-up or the payments before the refund.
 - A connecting passenger who's in the counts of two gates is two passengers. For rule 1 above, the
   counts have to put each passenger at one gate.
 - A month's traffic is rounded once, to the nearest passenger, and that's the figure that is compared
   with the threshold. Money is rounded to the nearest cent. Halves go up.
-- An overpayment is credited even in a month without relief. One month's credit isn't set against
-  another's debt.
+- An overpayment is credited even in a month without relief. One month's credit is only set against
+  another's debt within a final year.
 - Sales and payments can't be negative.
 - A month's own `minimum` is for that month alone, so after a rise each later month needs one too.
 - A JSON field that isn't known is refused.
