@@ -18,6 +18,7 @@ pub data Lease {
   baseline: Baseline,
   relief: relief.Terms,
   first_month: YearMonth? = none,  // where runs are counted from, if it's not the first account
+  last_month: YearMonth? = none,
 }
 
 // One month from the kiosk's books.
@@ -49,6 +50,7 @@ pub type Problem =
   | not_consecutive(previous: YearMonth, next: YearMonth)
   | baseline_too_late(start: YearMonth, month: YearMonth)
   | first_month_too_late(first_month: YearMonth, first_account: YearMonth)
+  | after_last_month(last_month: YearMonth, last_account: YearMonth)
 
 Problem is Shown {
   fn text(self) -> Text {
@@ -59,6 +61,8 @@ Problem is Shown {
         "its baseline year, which starts in {start}, must end before {month}"
       :first_month_too_late(first_month, first_account) =>
         "its first_month, {first_month}, is after its first account, which is for {first_account}"
+      :after_last_month(last_month, last_account) =>
+        "its last_month, {last_month}, is before its last account, which is for {last_account}"
     }
   }
 }
@@ -268,6 +272,9 @@ fn Lease.line_for(self, account: Account, traffic: Traffic, is_low: Bool, in_rel
 pub spec fn has_sound_accounts(kiosk: Kiosk, gates: [Gate]) -> Bool {
   accounts = kiosk.accounts
   accounts.all(account => is_lease_month(kiosk, account.month))
+    and accounts.all(
+      account => account.month.months_until(kiosk.lease.last_month else account.month) >= 0
+    )
     and every month: YearMonth {
       if is_lease_month(kiosk, month) { is_measurable(kiosk, gates, month) }
     }
@@ -276,7 +283,8 @@ pub spec fn has_sound_accounts(kiosk: Kiosk, gates: [Gate]) -> Bool {
     }
 }
 
-// Checks that the accounts are for consecutive months, and don't begin before the lease does.
+// Checks that the accounts are for consecutive months, and are neither before the lease nor after
+// it.
 internal fn Kiosk.check_order(self) {
   for at in 1..@accounts.size {
     previous = @accounts[at - 1].month
@@ -288,6 +296,12 @@ internal fn Kiosk.check_order(self) {
       and @accounts.first() is some(account)
       and first > account.month {
     fail Problem.first_month_too_late(first, account.month)
+  }
+
+  if @lease.last_month is some(last)
+      and @accounts.last() is some(account)
+      and last < account.month {
+    fail Problem.after_last_month(last, account.month)
   }
 }
 

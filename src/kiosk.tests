@@ -110,3 +110,22 @@ test "the first month of a kiosk with no accounts is ignored" {
   kiosk.lease.first_month = month_at(each(-1, 5, 40))
   expect kiosk.settle(gates_with([])).is_empty()
 }
+
+test "accounts may run through the lease's last month, and no further" {
+  var kiosk = kiosk_with(:agreed(100), [0, 1, 2])
+  gates = gates_with([50, 50, 50])
+  lines = kiosk.settle(gates)
+  kiosk.lease.last_month = month_at(each(2, 3, 40))
+  expect kiosk.settle(gates) == lines
+
+  // An account that's too late may well have no counts, and those aren't what's at fault.
+  kiosk.lease.last_month = month_at(each(-1, 0, 1))
+  expect kiosk.settle(gates_with([50, 50])) fails Problem.after_last_month(_, _)
+}
+
+test "the last month of a kiosk with no accounts is ignored" {
+  var kiosk = kiosk_with(:agreed(100), [])
+  kiosk.lease.first_month = month_at(5)
+  kiosk.lease.last_month = month_at(each(4, 5, 6))
+  expect kiosk.settle(gates_with([])).is_empty()
+}

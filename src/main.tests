@@ -131,6 +131,7 @@ table Mistake       | from: Str              | to: Str                          
   late_baseline     | `"agreed": 50000`      | `"year_starting": "2025-06"`           | "must end before 2026-01"
   late_first_month  | `"baseline"`           | `"first_month": "2026-02", "baseline"` | "first_month, 2026-02, is after its first account"
   early_first_month | `"baseline"`           | `"first_month": "0000-01", "baseline"` | "count for 0000-01"
+  early_last_month  | `"baseline"`           | `"last_month": "2026-05", "baseline"`  | "last_month, 2026-05, is before its last account"
   missing_baseline  | `"agreed": 50000`      | `"year_starting": "2025-01"`           | "count for 2025-01"
 }
 
