@@ -4,6 +4,7 @@ pub module
 
 import ./src/airport
 import ./src/kiosk
+import ./src/lease_year
 import ./src/relief
 import ./src/rent
 import ./src/traffic
@@ -29,12 +30,15 @@ pub type Percentage = units.Percentage
 pub type Percent = units.Percent
 pub type Passengers = units.Passengers
 pub type MonthCount = relief.MonthCount
+pub type CalendarMonth = kiosk.CalendarMonth
 
 // What `settle` returns.
 pub type Statement = airport.Statement
 pub type Line = kiosk.Line
 pub type Traffic = units.Traffic
 pub type Settlement = rent.Settlement
+pub type Year = lease_year.Year
+pub type YearStatus = lease_year.Status
 
 // Why it refuses the records. A Problem may hold one of the other two.
 pub type Problem = airport.Problem

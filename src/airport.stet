@@ -4,8 +4,9 @@ must not panic
 import json { Json }
 import time { YearMonth }
 import ./kiosk { Kiosk, Line, has_sound_accounts, is_on_a_route }
+import ./lease_year { Year }
 import ./traffic { Gate, adds_up }
-import ./units { Amount, Money, Passengers, are_distinct }
+import ./units { Money, Passengers, are_distinct, total }
 
 pub data Airport {
   // Every name that a route or a frontage may use. A misspelled one would look like lost traffic.
@@ -18,7 +19,14 @@ pub data Airport {
 
 pub Airport is Json
 
-pub data Statement { kiosk: Text, lines: List<Line>, total_credit: Money, total_due: Money }
+pub data Statement {
+  kiosk: Text,
+  lines: List<Line>,
+  years: List<Year>? = none,  // none if the lease has no `year_ends`
+  // These are the sums of the years if the lease has them, and otherwise of the lines.
+  total_credit: Money,
+  total_due: Money,
+}
 
 pub type Problem =
   | repeated_gate(Text)
@@ -195,17 +203,14 @@ fn statement_for(tenant: Kiosk, gates: [Gate]) -> Statement {
     }
   }
 
-  total_credit =
-    total(lines.map(line => line.settlement.credit)) else fail Problem.total_too_large(name)
-  total_due = total(lines.map(line => line.settlement.due)) else fail Problem.total_too_large(name)
-  Statement { kiosk: name, lines, total_credit, total_due }
-}
+  years = lease_year.settle(tenant, lines) catch _ { fail Problem.total_too_large(name) }
+  (credits, debts) = if years is some(settled) {
+    (settled.map(year => year.credit), settled.map(year => year.due))
+  } else {
+    (lines.map(line => line.settlement.credit), lines.map(line => line.settlement.due))
+  }
 
-// Returns none if the sum doesn't fit.
-fn total(amounts: [Money]) -> Money? {
-  claim (result is none) == (amounts.sum(amount => amount.units) > Int.max_value())
-  claim if result is some(sum) { sum.units == amounts.sum(amount => amount.units) }
-
-  cents = try Int.of(amounts.sum(amount => i128(amount.units)))
-  Money.of(Amount.units(cents))
+  total_credit = total(credits) else fail Problem.total_too_large(name)
+  total_due = total(debts) else fail Problem.total_too_large(name)
+  Statement { kiosk: name, lines, years, total_credit, total_due }
 }

@@ -12,6 +12,8 @@ pub type Baseline =
   | year_starting(YearMonth)  // the kiosk's own traffic in the same calendar month of that year
   | agreed(Passengers)        // the same number every month
 
+pub type CalendarMonth = Int where 1 <= it <= 12, "must be a month from 1 to 12"
+
 pub data Lease {
   minimum: Money,  // for each month
   percent_of_sales: Percent,
@@ -19,6 +21,7 @@ pub data Lease {
   relief: relief.Terms,
   first_month: YearMonth? = none,  // where runs are counted from, if it's not the first account
   last_month: YearMonth? = none,
+  year_ends: CalendarMonth? = none,  // the month that ends each lease year, if they're trued up
 }
 
 // One month from the kiosk's books.
@@ -51,6 +54,7 @@ pub type Problem =
   | baseline_too_late(start: YearMonth, month: YearMonth)
   | first_month_too_late(first_month: YearMonth, first_account: YearMonth)
   | after_last_month(last_month: YearMonth, last_account: YearMonth)
+  | years_without_first_month
 
 Problem is Shown {
   fn text(self) -> Text {
@@ -63,6 +67,7 @@ Problem is Shown {
         "its first_month, {first_month}, is after its first account, which is for {first_account}"
       :after_last_month(last_month, last_account) =>
         "its last_month, {last_month}, is before its last account, which is for {last_account}"
+      :years_without_first_month => "its lease has year_ends, so it needs a first_month"
     }
   }
 }
@@ -267,11 +272,12 @@ fn Lease.line_for(self, account: Account, traffic: Traffic, is_low: Bool, in_rel
   Line { month: account.month, sales: account.sales, traffic, is_low, in_relief, settlement }
 }
 
-// Says that the kiosk's accounts are for consecutive months of its lease, and that every month of
-// the lease can be measured.
+// Says that the kiosk's accounts are for consecutive months of its lease, that every month of the
+// lease can be measured, and that a lease with years says when it begins.
 pub spec fn has_sound_accounts(kiosk: Kiosk, gates: [Gate]) -> Bool {
   accounts = kiosk.accounts
-  accounts.all(account => is_lease_month(kiosk, account.month))
+  (kiosk.lease.year_ends is none or kiosk.lease.first_month is not none)
+    and accounts.all(account => is_lease_month(kiosk, account.month))
     and accounts.all(
       account => account.month.months_until(kiosk.lease.last_month else account.month) >= 0
     )
@@ -355,6 +361,11 @@ internal fn Kiosk.settle(self, gates: [Gate]) -> List<Line> {
           or kept * whole - whole / 2 <= account.sales.units * @lease.percent_of_sales.units)
         and (kept >= guaranteed or line.traffic.actual < line.traffic.baseline)
     }
+  }
+
+  // Accounts that begin midyear would pass for a short first year.
+  if @lease.year_ends is not none and @lease.first_month is none {
+    fail Problem.years_without_first_month
   }
 
   @check_order()

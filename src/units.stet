@@ -4,6 +4,15 @@
 pub type Amount = Decimal(2)
 pub type Money = Amount where it >= 0, "can't be negative"
 
+// Returns none if the sum doesn't fit.
+pub fn total(amounts: [Money]) -> Money? {
+  claim (result is none) == (amounts.sum(amount => amount.units) > Int.max_value())
+  claim if result is some(sum) { sum.units == amounts.sum(amount => amount.units) }
+
+  cents = try Int.of(amounts.sum(amount => i128(amount.units)))
+  Money.of(Amount.units(cents))
+}
+
 pub type Percentage = Decimal(2)
 pub type Percent = Percentage where 0 <= it <= 100, "must be a percentage from 0 to 100"
 

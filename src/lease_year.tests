@@ -1,0 +1,168 @@
+import ./airport { Airport, Statement }
+import ./kiosk { Account }
+import ./relief
+import ./traffic { Gate, Route }
+
+// Month 1 is January 2026, and month 13 is January 2027.
+fn month(number: Int) -> YearMonth {
+  YearMonth { year: 2026, month: 1 }.plus_months(number - 1) else panic("tests stay near 2026")
+}
+
+// One kiosk, whose lease begins in February 2026 and whose years end in April. It owes 10% of sales
+// of 3,000, or 1,000 at least, and has paid that in each month from `first` through `last`.
+fn records(first: Int, last: Int) -> Airport {
+  passengers: Map<YearMonth, units.Passengers> =
+    Map.of(month(1).through(month(48)), each => (each, 100))
+  lease = Lease {
+    minimum: 1_000,
+    percent_of_sales: 10,
+    baseline: :agreed(100),
+    relief: relief.Terms { threshold: 80, months_to_start: 2, months_to_stop: 2 },
+    first_month: month(2),
+    year_ends: 4,
+  }
+
+  accounts = List.filled_by(last - first + 1, at => Account {
+    month: month(first + at),
+    sales: 3_000,
+    paid: 1_000,
+  })
+
+  Airport {
+    places: ["hall"],
+    gates: [Gate { name: "A1", routes: [Route { via: ["hall"] }], passengers }],
+    kiosks: [Kiosk { name: "Coffee", frontage: ["hall"], lease, accounts }],
+  }
+}
+
+fn years_of(airport: Airport) -> List<Year> {
+  airport.settle()[0].years else panic("the lease has years")
+}
+
+fn outline(airport: Airport) -> Text {
+  years_of(airport).map(year => "{year.status} {year.from} {year.through}").join(", ")
+}
+
+test "a year's status says which of its ends have accounts" {
+  expect outline(records(2, 3)) == "open 2026-02 2026-03"
+  expect outline(records(2, 4)) == "final 2026-02 2026-04"
+  expect outline(records(3, 3)) == "partial 2026-03 2026-03"
+  expect outline(records(4, 5)) == "partial 2026-04 2026-04, open 2026-05 2026-05"
+  expect outline(records(5, 16)) == "final 2026-05 2027-04"
+  expect outline(records(6, 28)) == "partial 2026-06 2027-04, final 2027-05 2028-04"
+
+  // February only begins the first year.
+  expect outline(records(14, 16)) == "partial 2027-02 2027-04"
+}
+
+test "the first and the last year may be as short as a month" {
+  var airport = records(4, 5)
+  airport.kiosks[0].lease.first_month = month(4)
+  airport.kiosks[0].lease.last_month = month(5)
+  expect outline(airport) == "final 2026-04 2026-04, final 2026-05 2026-05"
+
+  // May only ends the last year.
+  airport.kiosks[0].lease.last_month = month(17)
+  expect outline(airport) == "final 2026-04 2026-04, open 2026-05 2026-05"
+}
+
+test "a year can end in the last month that can be written" {
+  var airport = records(2, 2)
+  last = YearMonth { year: 9999, month: 12 }
+  airport.gates[0].passengers[last] = 100
+  edit tenant = airport.kiosks[0]
+  tenant.accounts[0].month = last
+  tenant.lease.first_month = last
+  tenant.lease.year_ends = 12
+  expect outline(airport) == "final 9999-12 9999-12"
+}
+
+test "a strong month only makes up for weak ones in a final year" {
+  var airport = records(2, 6)
+  for at in [0, 3] { airport.kiosks[0].accounts[at].sales = 15_000 }
+
+  years = years_of(airport)
+  expect years[0] is Year { rent: 3_000, true_up: 500, paid: 3_000, credit: 0, due: 0, .. }
+  expect years[1] is Year { rent: 2_500, true_up: 0, paid: 2_000, credit: 0, due: 500, .. }
+}
+
+test "a credit is set against a debt within a final year, and nowhere else" {
+  var airport = records(2, 6)
+  for at in [0, 3] {
+    airport.kiosks[0].accounts[at].paid = 1_300
+    airport.kiosks[0].accounts[at + 1].paid = 900
+  }
+
+  expect years_of(airport) is [Year { credit: 200, due: 0, .. }, Year { credit: 300, due: 100, .. }]
+  expect airport.settle()[0] is Statement { total_credit: 500, total_due: 100, .. }
+}
+
+test "a run carries on across a year end, and relief and a month's own minimum reach the year" {
+  var airport = records(2, 6)
+  for number in [4, 5] { airport.gates[0].passengers[month(number)] = 50 }
+  airport.kiosks[0].accounts[4].minimum = 1_200
+  airport.kiosks[0].lease.last_month = month(6)
+  expect years_of(airport)[1] is Year { full_minimum: 2_200, minimum: 1_700, relief: 500, .. }
+}
+
+test "a lease with no year end has no years, and one with no accounts has an empty list" {
+  expect years_of(records(2, 1)).is_empty()
+
+  var airport = records(2, each(1, 6))
+  airport.kiosks[0].lease.year_ends = none
+  expect airport.settle()[0].years is none
+}
+
+test "a year end needs a first month, with or without accounts" {
+  var airport = records(2, each(1, 6))
+  airport.kiosks[0].lease.first_month = none
+  expect airport.settle() fails :bad_accounts("Coffee", :years_without_first_month)
+}
+
+const most: Money = 92_233_720_368_547_758.07
+
+test "a year's sums are accepted up to the last cent that fits" {
+  var airport = records(2, each(3, 4))
+  for edit account in airport.kiosks[0].accounts {
+    account = Account { month: account.month, sales: 0, paid: 0, minimum: 0 }
+  }
+
+  field = each("sales", "paid", "minimum")
+  extra: Money = each(0, 0.01)
+  for at, amount in [most, extra] {
+    edit account = airport.kiosks[0].accounts[at]
+    match field {
+      "sales" => account.sales = amount
+      "paid" => account.paid = amount
+      else => account.minimum = amount
+    }
+  }
+
+  if extra == 0 {
+    year = years_of(airport)[0]
+    expect year.sales + year.paid + year.minimum == most
+  } else {
+    expect airport.settle() fails :total_too_large("Coffee")
+  }
+}
+
+test "a year is refused if only its months' rents add up to too much" {
+  var airport = records(2, 4)
+  airport.kiosks[0].lease.minimum = 0
+  airport.kiosks[0].accounts[0].minimum = most
+  expect airport.settle() fails :total_too_large("Coffee")
+}
+
+test "it's the years' credits that have to fit in the total, and not the months'" {
+  var airport = records(4, 6)
+  edit tenant = airport.kiosks[0]
+  tenant.accounts = [
+    Account { month: month(4), sales: 0, paid: most, minimum: 0 },
+    Account { month: month(5), sales: 0, paid: 1_000, minimum: 0 },
+    Account { month: month(6), sales: 0, paid: 0 },
+  ]
+  expect airport.settle() fails :total_too_large("Coffee")
+
+  airport.kiosks[0].lease.last_month = month(6)
+  expect airport.settle()[0].total_credit == most
+}
