@@ -375,3 +375,141 @@ test "a kiosk or a gate that's listed again in another spelling is refused" with
     expect_refusal(example_with("gates.1.name", `" a1"`), "gate  a1 is listed twice")
   })
 }
+
+const year_example: Str = embed "../examples/year-end.json"
+const year_example_statement: Str = embed "../examples/year-end.txt"
+
+test "a year with a closure is credited more than its months are" with scenarios {
+  with_tool(() => {
+    expect run_command("", input: year_example) == CommandResult { stdout: year_example_statement }
+  })
+}
+
+test "a seasonal kiosk gets back what it overpaid in an ordinary year" with scenarios {
+  spring = [
+    ("2026-03", 95_000, 85_500, 10_260),
+    ("2026-04", 100_000, 90_000, 10_800),
+    ("2026-05", 105_000, 94_500, 11_340),
+    ("2026-06", 118_000, 106_200, 12_744),
+  ]
+  var records = Text(year_example)
+  for at, (month, passengers, sales, paid) in spring {
+    for gate in 0..2 {
+      records = edited(records, "gates.{gate}.passengers.{month}", "{passengers}")
+    }
+
+    records = edited(records, "kiosks.0.accounts.{2 + at}.sales", "{sales}")
+    records = edited(records, "kiosks.0.accounts.{2 + at}.paid", "{paid}")
+  }
+
+  expected = """
+    Pier A
+    month    traffic  baseline  lost  low  relief     minimum    of sales        rent        paid    credit   due
+    2026-01   80,000    80,000     0   no      no   10,000.00    8,640.00   10,000.00   10,000.00      0.00  0.00
+    2026-02   78,000    78,000     0   no      no   10,000.00    8,424.00   10,000.00   10,000.00      0.00  0.00
+    2026-03   95,000    95,000     0   no      no   10,000.00   10,260.00   10,260.00   10,260.00      0.00  0.00
+    2026-04  100,000   100,000     0   no      no   10,000.00   10,800.00   10,800.00   10,800.00      0.00  0.00
+    2026-05  105,000   105,000     0   no      no   10,000.00   11,340.00   11,340.00   11,340.00      0.00  0.00
+    2026-06  118,000   118,000     0   no      no   10,000.00   12,744.00   12,744.00   12,744.00      0.00  0.00
+    2026-07  125,000   125,000     0   no      no   10,000.00   13,500.00   13,500.00   13,500.00      0.00  0.00
+    2026-08  122,000   122,000     0   no      no   10,000.00   13,176.00   13,176.00   13,176.00      0.00  0.00
+    2026-09   98,000    98,000     0   no      no   10,000.00   10,584.00   10,584.00   10,584.00      0.00  0.00
+    2026-10  100,000   100,000     0   no      no   10,000.00   10,800.00   10,800.00   10,800.00      0.00  0.00
+    2026-11   92,000    92,000     0   no      no   10,000.00    9,936.00   10,000.00   10,000.00      0.00  0.00
+    2026-12   97,000    97,000     0   no      no   10,000.00   10,476.00   10,476.00   10,476.00      0.00  0.00
+    final                                          120,000.00  130,680.00  130,680.00  133,680.00  3,000.00  0.00
+    total                                                                                          3,000.00  0.00
+    """
+  with_tool(() => {
+    expect run_command("", input: records) == CommandResult { stdout: "{expected}\n" }
+  })
+}
+
+// Gives the first kiosk a lease that begins in January 2026, and whose years end in this month.
+fn with_years(records: Str, year_ends: Int) -> Text {
+  dated = edited(records, "kiosks.0.lease.first_month", `"2026-01"`)
+  edited(dated, "kiosks.0.lease.year_ends", "{year_ends}")
+}
+
+test "short first and last years are trued up, and a monthly lease isn't" with scenarios {
+  records = edited(with_years(example, 2), "kiosks.0.lease.last_month", `"2026-06"`)
+  yearly = json.parse(records).at("kiosks").item(0).json()
+  monthly = edited(json.parse(example).at("kiosks").item(0).json(), "name", `"Monthly News"`)
+  expected = """
+    Pier A Coffee
+    month    traffic  baseline    lost  low  relief    minimum   of sales       rent       paid     credit     due
+    2026-01   50,000    50,000       0   no      no   9,000.00   9,600.00   9,600.00   9,600.00       0.00    0.00
+    2026-02   29,000    50,000  21,000  yes      no   9,000.00   5,400.00   9,000.00   9,000.00       0.00    0.00
+    final                                            18,000.00  15,000.00  18,000.00  18,600.00     600.00    0.00
+    2026-03        0    50,000  50,000  yes     yes       0.00     300.00     300.00   9,000.00   8,700.00    0.00
+    2026-04   27,500    50,000  22,500  yes     yes   4,950.00   5,760.00   5,760.00   9,000.00   3,240.00    0.00
+    2026-05   47,000    50,000   3,000   no     yes   8,460.00   7,920.00   8,460.00   8,000.00       0.00  460.00
+    2026-06   51,000    50,000       0   no      no   9,000.00   8,880.00   9,000.00   9,000.00       0.00    0.00
+    final                                            22,410.00  22,860.00  22,860.00  35,000.00  12,140.00    0.00
+    total                                                                                        12,740.00    0.00
+
+    Monthly News
+    month    traffic  baseline    lost  low  relief   minimum  of sales      rent      paid     credit     due
+    2026-01   50,000    50,000       0   no      no  9,000.00  9,600.00  9,600.00  9,600.00       0.00    0.00
+    2026-02   29,000    50,000  21,000  yes      no  9,000.00  5,400.00  9,000.00  9,000.00       0.00    0.00
+    2026-03        0    50,000  50,000  yes     yes      0.00    300.00    300.00  9,000.00   8,700.00    0.00
+    2026-04   27,500    50,000  22,500  yes     yes  4,950.00  5,760.00  5,760.00  9,000.00   3,240.00    0.00
+    2026-05   47,000    50,000   3,000   no     yes  8,460.00  7,920.00  8,460.00  8,000.00       0.00  460.00
+    2026-06   51,000    50,000       0   no      no  9,000.00  8,880.00  9,000.00  9,000.00       0.00    0.00
+    total                                                                                    11,940.00  460.00
+    """
+  with_tool(() => {
+    expect run_command("", input: example_with("kiosks", "[{yearly},{monthly}]"))
+      == CommandResult { stdout: "{expected}\n" }
+  })
+}
+
+test "a partial year and an open one are the sums of their months" with scenarios {
+  expected = """
+    Pier A Coffee
+    month    traffic  baseline    lost  low  relief    minimum   of sales       rent       paid     credit     due
+    2026-03        0    50,000  50,000  yes     yes       0.00     300.00     300.00   9,000.00   8,700.00    0.00
+    2026-04   27,500    50,000  22,500  yes     yes   4,950.00   5,760.00   5,760.00   9,000.00   3,240.00    0.00
+    partial                                           4,950.00   6,060.00   6,060.00  18,000.00  11,940.00    0.00
+    2026-05   47,000    50,000   3,000   no     yes   8,460.00   7,920.00   8,460.00   8,000.00       0.00  460.00
+    2026-06   51,000    50,000       0   no      no   9,000.00   8,880.00   9,000.00   9,000.00       0.00    0.00
+    open                                             17,460.00  16,800.00  17,460.00  17,000.00       0.00  460.00
+    total                                                                                        11,940.00  460.00
+    """
+  with_tool(() => {
+    expect run_command("", input: with_years(example_from_march(), 4))
+      == CommandResult { stdout: "{expected}\n" }
+  })
+}
+
+test "with a year end and no accounts, --json has an empty list of years" with scenarios {
+  records = with_years(example_with("kiosks.0.accounts", "[]"), 12)
+  expected =
+    `[{"kiosk":"Pier A Coffee","months":[],"years":[],"total_credit":0.00,"total_due":0.00}]`
+  with_tool(() => {
+    expect run_command("--json", input: records)
+      == CommandResult { stdout: "{json.pretty(expected)}\n" }
+  })
+}
+
+test "a year end that isn't a month, or has no first month, is refused" with scenarios {
+  with_tool(() => {
+    for month in [1, 12] {
+      expect run_command("", input: with_years(example, month)).exit_code == 0
+    }
+
+    for month in [0, 13] {
+      expect_refusal(with_years(example, month), `lease.year_ends": must be a month from 1 to 12`)
+    }
+
+    expect_refusal(
+      example_with("kiosks.0.lease.year_ends", "12"),
+      "has year_ends, so it needs a first_month",
+    )
+  })
+}
+
+test "an account after the last month of a lease with years is refused" with scenarios {
+  records = edited(with_years(example, 12), "kiosks.0.lease.last_month", `"2026-05"`)
+  with_tool(() => expect_refusal(records, "its last_month, 2026-05, is before its last account"))
+}

@@ -5,6 +5,7 @@ import time { YearMonth }
 import unicode
 import ./airport { Statement }
 import ./kiosk { Line }
+import ./lease_year { Year }
 import ./units { Money, Passengers }
 
 const headings: List<Text> = [
@@ -28,13 +29,26 @@ fn cells(line: Line) -> List<Text> {
   ["{line.month}"] + counts + flags + money.map(amount => amount.text().with_commas())
 }
 
-fn section(statement: Statement) -> Text {
-  var totals = List<Text>.filled(headings.size - 2, "")
-  totals[0] = "total"
-  totals.push(statement.total_credit.text().with_commas())
-  totals.push(statement.total_due.text().with_commas())
+fn year_cells(year: Year) -> List<Text> {
+  money = [year.minimum, year.percentage_rent, year.rent, year.paid, year.credit, year.due]
+  summary_cells(year.status.name, money)
+}
 
-  rows = [headings] + statement.lines.map(cells) + [totals]
+// A row with a label in the first column, and amounts in the last ones.
+fn summary_cells(label: Str, money: [Money]) -> List<Text> {
+  blanks = List<Text>.filled(headings.size - 1 - money.size, "")
+  [Text(label)] + blanks + money.map(amount => amount.text().with_commas())
+}
+
+fn section(statement: Statement) -> Text {
+  year_through = Map.of(statement.years else [], year => (year.through, year))
+  var rows: List<List<Text>> = [headings]
+  for line in statement.lines {
+    rows.push(cells(line))
+    if year_through.get(line.month) is some(year) { rows.push(year_cells(year)) }
+  }
+
+  rows.push(summary_cells("total", [statement.total_credit, statement.total_due]))
   alignments =
     List.filled_by(headings.size, at => if at == 0 { unicode.Align.left } else { :right })
   "{printf.replace_control_chars(statement.kiosk)}\n{unicode.format_table(rows, alignments)}"
@@ -43,7 +57,13 @@ fn section(statement: Statement) -> Text {
 // Returns a table for each kiosk, with a blank line between them.
 pub fn tables(statements: [Statement]) -> Text { statements.map(section).join("\n") }
 
-data JsonStatement { kiosk: Text, months: List<JsonMonth>, total_credit: Money, total_due: Money }
+data JsonStatement {
+  kiosk: Text,
+  months: List<JsonMonth>,
+  years: List<Year>? = none,
+  total_credit: Money,
+  total_due: Money,
+}
 
 data JsonMonth {
   month: YearMonth,
@@ -88,6 +108,7 @@ spec fn is_json_of_line(written: JsonMonth, line: Line) -> Bool {
 spec fn is_json_of(written: [JsonStatement], statements: [Statement]) -> Bool {
   written.size == statements.size and every at, statement in statements {
     written[at].kiosk == statement.kiosk
+      and written[at].years == statement.years
       and written[at].total_credit == statement.total_credit
       and written[at].total_due == statement.total_due
       and written[at].months.size == statement.lines.size
@@ -126,6 +147,7 @@ pub fn as_json(statements: [Statement]) -> Text {
   written = statements.map(statement => JsonStatement {
     kiosk: statement.kiosk,
     months: statement.lines.map(json_month),
+    years: statement.years,
     total_credit: statement.total_credit,
     total_due: statement.total_due,
   })
