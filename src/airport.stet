@@ -203,7 +203,13 @@ fn statement_for(tenant: Kiosk, gates: [Gate]) -> Statement {
     }
   }
 
-  years = lease_year.settle(tenant, lines) catch _ { fail Problem.total_too_large(name) }
+  years = lease_year.settle(tenant, lines) catch e {
+    match e {
+      kiosk.Problem(problem) => fail Problem.bad_accounts(name, problem)
+      lease_year.TooLarge(_) => fail Problem.total_too_large(name)
+    }
+  }
+
   (credits, debts) = if years is some(settled) {
     (settled.map(year => year.credit), settled.map(year => year.due))
   } else {

@@ -30,6 +30,7 @@ pub data Account {
   sales: Money,
   paid: Money,             // the rent paid for this month, less any credit already given for it
   minimum: Money? = none,  // in place of the lease's, as after a yearly rise
+  refunded: Money = 0,     // on a final year's last account, what's been returned for that year
 }
 
 pub data Kiosk {
@@ -55,6 +56,8 @@ pub type Problem =
   | first_month_too_late(first_month: YearMonth, first_account: YearMonth)
   | after_last_month(last_month: YearMonth, last_account: YearMonth)
   | years_without_first_month
+  | misplaced_refund(month: YearMonth)
+  | refund_too_large(month: YearMonth, refunded: Money, paid: Money)
 
 Problem is Shown {
   fn text(self) -> Text {
@@ -68,6 +71,10 @@ Problem is Shown {
       :after_last_month(last_month, last_account) =>
         "its last_month, {last_month}, is before its last account, which is for {last_account}"
       :years_without_first_month => "its lease has year_ends, so it needs a first_month"
+      :misplaced_refund(month) =>
+        "refunded can only be on the last account of a final year, and {month} isn't one"
+      :refund_too_large(month, refunded, paid) =>
+        "refunded is {refunded} in {month}, but only {paid} was paid for that year"
     }
   }
 }

@@ -2,7 +2,7 @@
 must not panic
 
 import time { YearMonth }
-import ./kiosk { CalendarMonth, Kiosk, Lease, Line }
+import ./kiosk { Account, CalendarMonth, Kiosk, Lease, Line, Problem }
 import ./rent
 import ./units { Money, total }
 
@@ -24,7 +24,8 @@ pub data Year {
   rent: Money,
   relief: Money,
   true_up: Money,  // how much less the rent is than the sum of its months' rents
-  paid: Money,
+  refunded: Money,
+  paid: Money,    // its months' payments, less `refunded`
   credit: Money,  // in place of its months' credits
   due: Money,     // in place of its months' debts
 }
@@ -78,25 +79,41 @@ fn add_up(months: [Line], status: Status) -> Year {
     rent: sum(months.map(line => line.settlement.rent)),
     relief: sum(months.map(line => line.settlement.relief)),
     true_up: 0,
+    refunded: 0,
     paid: sum(months.map(line => line.settlement.paid)),
     credit: sum(months.map(line => line.settlement.credit)),
     due: sum(months.map(line => line.settlement.due)),
   }
 }
 
-// A final year is settled just as a month is, from its months' sums.
-fn settle_year(months: [Line], status: Status) -> Year {
-  require not months.is_empty()
+fn check_no_refunds(accounts: [Account]) {
+  if accounts.first_where(account => account.refunded > 0) is some(account) {
+    fail Problem.misplaced_refund(account.month)
+  }
+}
 
+// A final year is settled just as a month is, from its months' sums.
+fn settle_year(accounts: [Account], months: [Line], status: Status) -> Year {
+  require accounts.size == months.size > 0
+
+  last = accounts.size - 1
+  check_no_refunds(if status == :final { accounts[..last] } else { accounts })
   sums = add_up(months, status)
   if status != :final { return sums }
 
-  settled = rent.settle(sums.full_minimum, sums.minimum, sums.percentage_rent, sums.paid)
+  refunded = accounts[last].refunded
+  if refunded > sums.paid {
+    fail Problem.refund_too_large(sums.through, refunded, sums.paid)
+  }
+
+  settled = rent.settle(sums.full_minimum, sums.minimum, sums.percentage_rent, sums.paid - refunded)
   Year {
     ..sums,
     rent: settled.rent,
     relief: settled.relief,
     true_up: sums.rent - settled.rent,
+    refunded,
+    paid: settled.paid,
     credit: settled.credit,
     due: settled.due,
   }
@@ -105,9 +122,15 @@ fn settle_year(months: [Line], status: Status) -> Year {
 // Takes the lines that the kiosk's accounts were settled to, and returns each lease year that has
 // an account. It returns none if the lease has no years.
 internal fn settle(tenant: Kiosk, lines: [Line]) -> List<Year>? {
-  year_ends = try tenant.lease.year_ends
+  require lines.size == tenant.accounts.size
+
+  year_ends = tenant.lease.year_ends else {
+    check_no_refunds(tenant.accounts)
+    return none
+  }
+
   year_spans(year_ends, lines).map(span => {
     status = status_of(tenant.lease, year_ends, lines[span.start].month, lines[span.end - 1].month)
-    settle_year(lines[span.start..span.end], status)
+    settle_year(tenant.accounts[span.start..span.end], lines[span.start..span.end], status)
   })
 }

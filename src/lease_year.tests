@@ -1,5 +1,4 @@
 import ./airport { Airport, Statement }
-import ./kiosk { Account }
 import ./relief
 import ./traffic { Gate, Route }
 
@@ -117,6 +116,42 @@ test "a year end needs a first month, with or without accounts" {
   var airport = records(2, each(1, 6))
   airport.kiosks[0].lease.first_month = none
   expect airport.settle() fails :bad_accounts("Coffee", :years_without_first_month)
+}
+
+test "a refund comes off its own year's payments, and can be as much as all of them" {
+  var airport = records(2, 16)
+  airport.kiosks[0].accounts[0].paid = 1_300
+  plain = airport.settle()[0]
+  (refunded, credit, due): (Money, Money, Money) =
+    each((100, 200, 0), (300, 0, 0), (3_300, 0, 3_000))
+  airport.kiosks[0].accounts[2].refunded = refunded
+
+  years = years_of(airport)
+  expect years[0].refunded == refunded and years[0].paid == 3_300 - refunded
+  expect years[0].credit == credit and years[0].due == due
+  expect years[1] == plain.years?.get(1) and airport.settle()[0].lines == plain.lines
+}
+
+test "a refund of more than its year's payments is refused" {
+  var airport = records(2, 16)
+  airport.kiosks[0].accounts[2].refunded = 3_000.01
+  expect airport.settle() fails :bad_accounts("Coffee", :refund_too_large(_, 3_000.01, 3_000))
+}
+
+test "a refund is only accepted on the last account of a final year" {
+  // These make a partial year, a final one and an open one.
+  var airport = records(3, 18)
+  has_years = each(true, false)
+  if not has_years { airport.kiosks[0].lease.year_ends = none }
+
+  number = each(3..=18)
+  airport.kiosks[0].accounts[number - 3].refunded = 0.01
+  if has_years and number == 16 {
+    expect airport.settle()[0].total_due == 0.01
+  } else {
+    expect airport.settle() fails :bad_accounts("Coffee", :misplaced_refund(named))
+      and named == month(number)
+  }
 }
 
 const most: Money = 92_233_720_368_547_758.07

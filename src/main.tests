@@ -50,16 +50,21 @@ const example_figures: Str = """
   "2026-06" 51000   50000    0     false  false     74000.00 9000.00      9000.00 8880.00         9000.00 0.00    9000.00 0.00    0.00
   """
 
-test "--json prints the whole example, and nothing else" with scenarios {
-  rows = example_figures.lines().map(line => line.words().list())
-  months = rows[1..].map(row => {
+// Turns a table of figures into a JSON list, with an object for each row.
+fn json_of(figures: Str) -> Text {
+  rows = figures.lines().map(line => line.words().list())
+  objects = rows[1..].map(row => {
     members = List.filled_by(row.size, at => "\"{rows[0][at]}\":{row[at]}")
     `{` + members.join(",") + `}`
   })
 
-  expected = `[{"kiosk":"Pier A Coffee","months":[`
-    + months.join(",")
-    + `],"total_credit":11940.00,"total_due":460.00}]`
+  "[{objects.join(",")}]"
+}
+
+test "--json prints the whole example, and nothing else" with scenarios {
+  expected = `[{"kiosk":"Pier A Coffee","months":`
+    + json_of(example_figures)
+    + `,"total_credit":11940.00,"total_due":460.00}]`
   with_tool(() => {
     expect run_command("--json in") == CommandResult { stdout: "{json.pretty(expected)}\n" }
   })
@@ -132,6 +137,7 @@ table Mistake       | from: Str              | to: Str                          
   late_first_month  | `"baseline"`           | `"first_month": "2026-02", "baseline"` | "first_month, 2026-02, is after its first account"
   early_first_month | `"baseline"`           | `"first_month": "0000-01", "baseline"` | "count for 0000-01"
   early_last_month  | `"baseline"`           | `"last_month": "2026-05", "baseline"`  | "last_month, 2026-05, is before its last account"
+  monthly_refund    | `"paid": 8000`         | `"paid": 8000, "refunded": 1`          | "refunded can only be on the last account of a final year"
   missing_baseline  | `"agreed": 50000`      | `"year_starting": "2025-01"`           | "count for 2025-01"
 }
 
@@ -197,6 +203,7 @@ table Limit       | path: Str                               | last: Str | beyond
   sales           | "kiosks.0.accounts.2.sales"             | "0"       | "-0.01"     | "can't be negative"
   paid            | "kiosks.0.accounts.2.paid"              | "0"       | "-0.01"     | "can't be negative"
   own_minimum     | "kiosks.0.accounts.2.minimum"           | "0"       | "-0.01"     | "can't be negative"
+  refunded        | "kiosks.0.accounts.2.refunded"          | "0"       | "-0.01"     | `refunded": can't be negative`
   low_share       | "gates.1.detours.0.routes.0.share"      | "100"     | "99.99"     | "add up to 100"
   high_share      | "gates.1.routes.0.share"                | "75"      | "75.01"     | "add up to 100"
 }
@@ -512,4 +519,35 @@ test "a year end that isn't a month, or has no first month, is refused" with sce
 test "an account after the last month of a lease with years is refused" with scenarios {
   records = edited(with_years(example, 12), "kiosks.0.lease.last_month", `"2026-05"`)
   with_tool(() => expect_refusal(records, "its last_month, 2026-05, is before its last account"))
+}
+
+test "--json gives every figure of a refunded year, and of an open one" with scenarios {
+  records = edited(with_years(example, 4), "kiosks.0.accounts.3.refunded", "11940")
+  year_figures = """
+    from      through   status  sales     full_minimum minimum  percentage_rent rent     relief   true_up refunded paid     credit  due
+    "2026-01" "2026-04" "final" 175500.00 36000.00     22950.00 21060.00        22950.00 13050.00 1710.00 11940.00 24660.00 1710.00 0.00
+    "2026-05" "2026-06" "open"  140000.00 18000.00     17460.00 16800.00        17460.00 540.00   0.00    0.00     17000.00 0.00    460.00
+    """
+  expected = `[{"kiosk":"Pier A Coffee","months":`
+    + json_of(example_figures)
+    + `,"years":`
+    + json_of(year_figures)
+    + `,"total_credit":1710.00,"total_due":460.00}]`
+  with_tool(() => {
+    expect run_command("--json", input: records)
+      == CommandResult { stdout: "{json.pretty(expected)}\n" }
+  })
+}
+
+test "a refund for a partial year, or of more than was paid, is refused" with scenarios {
+  with_tool(() => {
+    expect_refusal(
+      edited(with_years(example_from_march(), 4), "kiosks.0.accounts.1.refunded", "13650"),
+      "refunded can only be on the last account of a final year, and 2026-04 isn't one",
+    )
+    expect_refusal(
+      edited(with_years(example, 4), "kiosks.0.accounts.3.refunded", "36600.01"),
+      "refunded is 36600.01 in 2026-04, but only 36600.00 was paid for that year",
+    )
+  })
 }
