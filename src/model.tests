@@ -4,6 +4,7 @@ import random { Rng }
 import time { YearMonth }
 import ./airport { Airport }
 import ./kiosk { Account, Kiosk, Lease }
+import ./lease_year { Year }
 import ./relief
 import ./report
 import ./traffic { Detour, Gate, Route, Routes }
@@ -46,6 +47,7 @@ fn any_gate(edit rng: Rng, name: Str) -> Gate {
 fn any_kiosk(edit rng: Rng, name: Str) -> Kiosk {
   lease_start = if rng.below(2) == 0 { 12 } else { 12 + rng.below(6) }
   has_first_month = rng.below(2) == 0
+  has_years = has_first_month and rng.below(4) > 0
   first_account = if has_first_month { lease_start + rng.below(6) } else { lease_start }
   lease = Lease {
     minimum: Amount.units(rng.below(1_000)),
@@ -57,6 +59,12 @@ fn any_kiosk(edit rng: Rng, name: Str) -> Kiosk {
       months_to_stop: 1 + rng.below(3),
     },
     first_month: if has_first_month { some(months[lease_start]) } else { none },
+    last_month: if rng.below(2) == 0 {
+      months[months.size - 1].plus_months(rng.below(2))
+    } else {
+      none
+    },
+    year_ends: if has_years { some(1 + rng.below(12)) } else { none },
   }
 
   accounts = months[first_account..].map(month => Account {
@@ -82,6 +90,21 @@ fn any_airport(seed: u64) -> Airport {
 
   gates = ["A", "B", "C"].map(name => any_gate(edit rng, name)) + [closed]
   Airport { places, gates, kiosks: ["Coffee", "News"].map(name => any_kiosk(edit rng, name)) }
+}
+
+// Returns the same airport, with a refund of up to all that was paid for some of its final years.
+fn any_refunded_airport(seed: u64) -> Airport {
+  var rng = random.new(seed), records = any_airport(seed)
+  for edit tenant in records.kiosks {
+    for year in model_years(records.gates, tenant) else [] {
+      if year.status == "final" and rng.below(2) == 0 {
+        last = tenant.accounts[0].month.months_until(year.through)
+        tenant.accounts[last].refunded = Amount.units(rng.below(year.paid + 1))
+      }
+    }
+  }
+
+  records
 }
 
 fn nearest(numerator: Int, denominator: Int) -> Int {
@@ -174,8 +197,113 @@ fn model(gates: [Gate], tenant: Kiosk) -> List<Outcome> {
   outcomes
 }
 
+data YearOutcome {
+  from: YearMonth,
+  through: YearMonth,
+  status: Text,
+  sales: Int,
+  full_minimum: Int,
+  minimum: Int,
+  percentage_rent: Int,
+  rent: Int,
+  relief: Int,
+  true_up: Int,
+  refunded: Int,
+  paid: Int,
+  credit: Int,
+  due: Int,
+}
+
+// Walks through the lease a month at a time, until well after the accounts, and lists each year's
+// months.
+fn model_calendar(lease: Lease) -> List<List<YearMonth>> {
+  first = lease.first_month else panic("a lease with years has a first month")
+  var years = List<List<YearMonth>>(), current = List<YearMonth>()
+  for month in first.through(lease.last_month else YearMonth { year: 2030, month: 1 }) {
+    current.push(month)
+    if lease.year_ends == month.month or lease.last_month == month {
+      years.push(replace(edit current, []))
+    }
+  }
+
+  years
+}
+
+fn model_years(gates: [Gate], tenant: Kiosk) -> List<YearOutcome>? {
+  if tenant.lease.year_ends is none { return none }
+
+  outcomes = model(gates, tenant)
+  var years = List<YearOutcome>()
+  for calendar in model_calendar(tenant.lease) {
+    rows = outcomes.filter(row => calendar.has(row.month))
+    if rows.is_empty() { continue }
+
+    var year = YearOutcome {
+      from: rows[0].month,
+      through: rows[rows.size - 1].month,
+      status: if rows.any(row => row.month == calendar[0]) { "open" } else { "partial" },
+      sales: rows.sum(row => row.sales),
+      full_minimum: rows.sum(row => row.full_minimum),
+      minimum: rows.sum(row => row.minimum),
+      percentage_rent: rows.sum(row => row.percentage_rent),
+      rent: rows.sum(row => row.rent),
+      relief: rows.sum(row => row.relief),
+      true_up: 0,
+      refunded: 0,
+      paid: rows.sum(row => row.paid),
+      credit: rows.sum(row => row.credit),
+      due: rows.sum(row => row.due),
+    }
+
+    if rows.size == calendar.size {
+      year.status = "final"
+      year.rent = max(year.minimum, year.percentage_rent)
+      year.true_up = rows.sum(row => row.rent) - year.rent
+      year.relief = max(year.full_minimum - year.rent, 0)
+      year.refunded =
+        tenant.accounts.filter(each => calendar.has(each.month)).sum(each => each.refunded.units)
+      year.paid -= year.refunded
+      year.credit = max(year.paid - year.rent, 0)
+      year.due = max(year.rent - year.paid, 0)
+    }
+
+    years.push(year)
+  }
+
+  years
+}
+
+// Returns the total credit and the total due.
+fn model_totals(gates: [Gate], tenant: Kiosk) -> (Int, Int) {
+  if model_years(gates, tenant) is some(years) {
+    return (years.sum(year => year.credit), years.sum(year => year.due))
+  }
+
+  outcomes = model(gates, tenant)
+  (outcomes.sum(row => row.credit), outcomes.sum(row => row.due))
+}
+
+fn outcome_of(year: Year) -> YearOutcome {
+  YearOutcome {
+    from: year.from,
+    through: year.through,
+    status: year.status.name,
+    sales: year.sales.units,
+    full_minimum: year.full_minimum.units,
+    minimum: year.minimum.units,
+    percentage_rent: year.percentage_rent.units,
+    rent: year.rent.units,
+    relief: year.relief.units,
+    true_up: year.true_up.units,
+    refunded: year.refunded.units,
+    paid: year.paid.units,
+    credit: year.credit.units,
+    due: year.due.units,
+  }
+}
+
 test "the statements match the model" (seed: u64) {
-  records = any_airport(seed)
+  records = any_refunded_airport(seed)
   statements = records.settle()
   for at, tenant in records.kiosks {
     outcomes = statements[at].lines.map(line => Outcome {
@@ -197,6 +325,8 @@ test "the statements match the model" (seed: u64) {
     })
 
     expect outcomes == model(records.gates, tenant)
+    expect statements[at].years.map(years => years.map(outcome_of))
+      == model_years(records.gates, tenant)
   }
 }
 
@@ -210,19 +340,25 @@ fn yes_or_no(flag: Bool) -> Str {
 // A kiosk's table, with one space between its columns.
 fn model_table(gates: [Gate], tenant: Kiosk) -> Text {
   outcomes = model(gates, tenant)
+  years = model_years(gates, tenant) else []
   var text = "{tenant.name}\n"
   text.add("month traffic baseline lost low relief minimum of sales rent paid credit due\n")
   for row in outcomes {
     amounts = [row.minimum, row.percentage_rent, row.rent, row.paid, row.credit, row.due]
     text.add("{row.month} {row.traffic} {row.baseline} {row.lost} ")
     text.add("{yes_or_no(row.is_low)} {yes_or_no(row.in_relief)} {amounts.map(money).join(" ")}\n")
+    if years.first_where(year => year.through == row.month) is some(year) {
+      sums = [year.minimum, year.percentage_rent, year.rent, year.paid, year.credit, year.due]
+      text.add("{year.status} {sums.map(money).join(" ")}\n")
+    }
   }
 
-  text + "total {money(outcomes.sum(row => row.credit))} {money(outcomes.sum(row => row.due))}\n"
+  (credit, due) = model_totals(gates, tenant)
+  text + "total {money(credit)} {money(due)}\n"
 }
 
 test "the tables match the model" (seed: u64) {
-  records = any_airport(seed)
+  records = any_refunded_airport(seed)
   printed = report.tables(records.settle()).lines().map(line => line.words().list().join(" "))
   expect printed
     == records.kiosks
@@ -230,6 +366,20 @@ test "the tables match the model" (seed: u64) {
       .join("\n")
       .lines()
       .map(line => Text(line))
+}
+
+fn model_years_json(gates: [Gate], tenant: Kiosk) -> Text {
+  years = model_years(gates, tenant) else return ""
+  rows = years.map(year => """
+    \{"from":"{year.from}","through":"{year.through}","status":"{year.status}",
+    "sales":{money(year.sales)},"full_minimum":{money(year.full_minimum)},
+    "minimum":{money(year.minimum)},"percentage_rent":{money(year.percentage_rent)},
+    "rent":{money(year.rent)},"relief":{money(year.relief)},"true_up":{money(year.true_up)},
+    "refunded":{money(year.refunded)},"paid":{money(year.paid)},"credit":{money(year.credit)},
+    "due":{money(year.due)}}
+    """)
+
+  "\"years\":[{rows.join(",")}],"
 }
 
 fn model_json(gates: [Gate], tenant: Kiosk) -> Text {
@@ -243,15 +393,15 @@ fn model_json(gates: [Gate], tenant: Kiosk) -> Text {
     "due":{money(row.due)}}
     """)
 
+  (credit, due) = model_totals(gates, tenant)
   """
-    \{"kiosk":"{tenant.name}","months":[{rows.join(",")}],
-    "total_credit":{money(outcomes.sum(row => row.credit))},
-    "total_due":{money(outcomes.sum(row => row.due))}}
+    \{"kiosk":"{tenant.name}","months":[{rows.join(",")}],{model_years_json(gates, tenant)}
+    "total_credit":{money(credit)},"total_due":{money(due)}}
     """
 }
 
 test "the JSON matches the model, for records that were read from JSON" (seed: u64) {
-  records = any_airport(seed)
+  records = any_refunded_airport(seed)
   printed = report.as_json(json.decode_strict<Airport>(json.encode(records)).settle())
   expected = records.kiosks.map(tenant => model_json(records.gates, tenant)).join(",")
   expect printed.replace(" ", "").replace("\n", "") == "[{expected}]".replace("\n", "")
@@ -271,12 +421,27 @@ test "the generated airports often start relief and stop it again" {
   expect stops >= 25
 }
 
+test "the generated airports often have each kind of year, true-ups and refunds" {
+  years = List
+    .filled_by(50, seed => any_refunded_airport(u64(seed)).settle())
+    .flat_map(statements => statements.flat_map(statement => statement.years else []))
+  for status in lease_year.Status.all { expect years.count(year => year.status == status) >= 10 }
+  expect years.count(year => year.true_up > 0) >= 10
+  expect years.count(year => year.refunded > 0) >= 5
+}
+
 test "once the credits and debts are paid, settling again finds nothing more" (seed: u64) {
   var records = any_airport(seed)
   for number, statement in records.settle() {
     for at, line in statement.lines {
       edit account = records.kiosks[number].accounts[at]
       account.paid = account.paid - line.settlement.credit + line.settlement.due
+    }
+
+    // With its months square, all that a year is still owed is its true-up.
+    for year in statement.years else [] {
+      last = statement.lines[0].month.months_until(year.through)
+      records.kiosks[number].accounts[last].refunded = year.true_up
     }
   }
 
@@ -299,4 +464,33 @@ test "with a first month, leaving off earlier accounts changes no line" (seed: u
   count = Int(left_off) % (all_lines.size + 1)
   records.kiosks[0].accounts.remove_range(0, count)
   expect records.settle()[0].lines == all_lines[count..]
+}
+
+test "later accounts never change a final year, or its lines" (seed: u64, kept: u8) {
+  var records = any_refunded_airport(seed)
+  later = records.settle()
+  for edit tenant in records.kiosks { tenant.accounts.truncate(Int(kept) % tenant.accounts.size) }
+  for number, statement in records.settle() {
+    expect statement.lines == later[number].lines[..statement.lines.size]
+    for at, year in statement.years else [] {
+      if year.status == :final { expect later[number].years?.get(at) == year }
+    }
+  }
+}
+
+test "a refunded year's accounts can be left off all together, but not in part" (seed: u64) {
+  records = any_refunded_airport(seed)
+  for number, statement in records.settle() {
+    years = statement.years else continue
+    for at, year in years {
+      var rest = copy records
+      rest.kiosks[number].accounts.retain(account => account.month >= year.from)
+      expect rest.settle()[number].years == years[at..]
+
+      if year.refunded > 0 and year.from < year.through {
+        rest.kiosks[number].accounts.remove(0)
+        expect rest.settle() fails :bad_accounts(_, :misplaced_refund(_))
+      }
+    }
+  }
 }
