@@ -4,7 +4,7 @@ must not panic
 import json { Json }
 import time { YearMonth }
 import ./kiosk { Kiosk, Line, has_sound_accounts, is_on_a_route }
-import ./lease_year { Year }
+import ./lease_year { Year, has_sound_years }
 import ./traffic { Gate, adds_up }
 import ./units { Money, Passengers, are_distinct, total }
 
@@ -57,10 +57,27 @@ Problem is Shown {
   }
 }
 
-// Says that the credits, and the debts, each add up to no more cents than an Int can hold.
-spec fn totals_fit(lines: [Line]) -> Bool {
-  lines.sum(line => line.settlement.credit.units) <= Int.max_value()
-    and lines.sum(line => line.settlement.due.units) <= Int.max_value()
+spec fn cents_credited(lines: [Line], years: List<Year>?) -> Int {
+  settled = years else return lines.sum(line => line.settlement.credit.units)
+  settled.sum(year => year.credit.units)
+}
+
+spec fn cents_due(lines: [Line], years: List<Year>?) -> Int {
+  settled = years else return lines.sum(line => line.settlement.due.units)
+  settled.sum(year => year.due.units)
+}
+
+// Says that the kiosk's months and years are sound, and that its credits, and its debts, each add
+// up to no more cents than an Int can hold.
+spec fn can_be_settled(tenant: Kiosk, gates: [Gate]) -> Bool {
+  has_sound_accounts(tenant, gates)
+    and if tenant.settle(gates) returns lines {
+      has_sound_years(tenant, lines)
+        and if lease_year.settle(tenant, lines) returns years {
+          cents_credited(lines, years) <= Int.max_value()
+            and cents_due(lines, years) <= Int.max_value()
+        }
+    }
 }
 
 spec fn agrees_with_totals(airport: Airport) -> Bool {
@@ -74,10 +91,7 @@ pub spec fn is_sound(airport: Airport) -> Bool {
     and are_distinct(airport.kiosks.map(tenant => tenant.name))
     and agrees_with_totals(airport)
     and has_sound_places(airport)
-    and every tenant in airport.kiosks {
-      has_sound_accounts(tenant, airport.gates)
-        and if tenant.settle(airport.gates) returns lines { totals_fit(lines) }
-    }
+    and every tenant in airport.kiosks { can_be_settled(tenant, airport.gates) }
 }
 
 // Returns a statement for each kiosk, in order.
@@ -87,9 +101,9 @@ pub fn Airport.settle(self) -> List<Statement> fails Problem {
     result.size == @kiosks.size and every at, statement in result {
       statement.kiosk == @kiosks[at].name
         and statement.lines == @kiosks[at].settle(@gates)
-        and statement.total_credit.units
-          == statement.lines.sum(line => line.settlement.credit.units)
-        and statement.total_due.units == statement.lines.sum(line => line.settlement.due.units)
+        and statement.years == lease_year.settle(@kiosks[at], statement.lines)
+        and statement.total_credit.units == cents_credited(statement.lines, statement.years)
+        and statement.total_due.units == cents_due(statement.lines, statement.years)
     }
   }
 

@@ -41,8 +41,28 @@ fn months_into_year(year_ends: CalendarMonth, month: YearMonth) -> Int {
   (month.month - year_ends - 1).floor_mod(12)
 }
 
+spec fn are_consecutive(lines: [Line]) -> Bool {
+  every at, line in lines { lines[0].month.months_until(line.month) == at }
+}
+
 // Splits the lines of consecutive months at each year end.
 fn year_spans(year_ends: CalendarMonth, lines: [Line]) -> List<Span> {
+  // Each month is in exactly one year.
+  claim result.is_empty() == lines.is_empty()
+  claim every at, span in result {
+    span.start < span.end <= lines.size
+      and span.start == (if at == 0 { 0 } else { result[at - 1].end })
+      and (span.end == lines.size) == (at == result.size - 1)
+  }
+
+  // They're split at every year end, and nowhere else.
+  claim if are_consecutive(lines) {
+    every span in result {
+      every at in span.start..span.end - 1 { lines[at].month.month != year_ends }
+        and (span.end == lines.size or lines[span.end - 1].month.month == year_ends)
+    }
+  }
+
   first = lines.first() else return []
   skipped = months_into_year(year_ends, first.month)
   List.filled_by((skipped + lines.size).ceil_div(12), year => Span {
@@ -64,9 +84,71 @@ fn status_of(
 
 fn sum(amounts: [Money]) -> Money { total(amounts) else fail TooLarge {} }
 
+// Says that the months' amounts add up to no more cents than an Int can hold. Each of the other
+// sums is at most one of these.
+spec fn sums_fit(months: [Line]) -> Bool {
+  months.sum(line => line.sales.units) <= Int.max_value()
+    and months.sum(line => line.settlement.full_minimum.units) <= Int.max_value()
+    and months.sum(line => line.settlement.rent.units) <= Int.max_value()
+    and months.sum(line => line.settlement.paid.units) <= Int.max_value()
+}
+
+proof fn sums_are_ordered(months: [Line]) {
+  spec minimum = months.sum(line => line.settlement.minimum.units)
+  spec full_minimum = months.sum(line => line.settlement.full_minimum.units)
+  spec rents = months.sum(line => line.settlement.rent.units)
+
+  claim minimum <= full_minimum and minimum <= rents
+  claim months.sum(line => line.settlement.percentage_rent.units) <= rents
+  claim months.sum(line => line.settlement.relief.units) <= full_minimum
+  claim months.sum(line => line.settlement.due.units) <= rents
+  claim months.sum(line => line.settlement.credit.units)
+    <= months.sum(line => line.settlement.paid.units)
+}
+
+// Says that these are the year's months, and that it has the sums which no true-up changes.
+spec fn has_sums_of(year: Year, months: [Line]) -> Bool {
+  not months.is_empty()
+    and year.from == months[0].month
+    and year.through == months[months.size - 1].month
+    and year.sales.units == months.sum(line => line.sales.units)
+    and year.full_minimum.units == months.sum(line => line.settlement.full_minimum.units)
+    and year.minimum.units == months.sum(line => line.settlement.minimum.units)
+    and year.percentage_rent.units == months.sum(line => line.settlement.percentage_rent.units)
+    and year.rent.units + year.true_up.units == months.sum(line => line.settlement.rent.units)
+    and year.paid.units + year.refunded.units == months.sum(line => line.settlement.paid.units)
+}
+
+spec fn is_plain_sum(year: Year, months: [Line]) -> Bool {
+  year.true_up == 0
+    and year.refunded == 0
+    and year.relief.units == months.sum(line => line.settlement.relief.units)
+    and year.credit.units == months.sum(line => line.settlement.credit.units)
+    and year.due.units == months.sum(line => line.settlement.due.units)
+}
+
+spec fn is_trued_up(year: Year) -> Bool {
+  year.rent == max(year.minimum, year.percentage_rent)
+    and year.rent.units + year.relief.units == max(year.full_minimum, year.percentage_rent).units
+    and year.credit.units == max(year.paid.units - year.rent.units, 0)
+    and year.due.units == max(year.rent.units - year.paid.units, 0)
+}
+
 // Returns the year that these months make, before any true-up.
 fn add_up(months: [Line], status: Status) -> Year {
   require not months.is_empty()
+
+  claim succeeds == sums_fit(months)
+  claim if succeeds {
+    result.status == status and has_sums_of(result, months) and is_plain_sum(result, months)
+  }
+
+  claim if succeeds {
+    result.minimum <= result.full_minimum
+      and max(result.minimum, result.percentage_rent) <= result.rent
+  }
+
+  proof sums_are_ordered(months)
 
   Year {
     from: months[0].month,
@@ -87,14 +169,53 @@ fn add_up(months: [Line], status: Status) -> Year {
 }
 
 fn check_no_refunds(accounts: [Account]) {
+  claim succeeds == accounts.all(account => account.refunded == 0)
+
   if accounts.first_where(account => account.refunded > 0) is some(account) {
     fail Problem.misplaced_refund(account.month)
   }
 }
 
+// Says that the year's sums fit, and that any refund is on a final year's last account and is no
+// more than was paid for the year.
+spec fn is_sound_year(accounts: [Account], months: [Line], status: Status) -> Bool {
+  sums_fit(months) and every at, account in accounts {
+    account.refunded == 0
+      or (status == :final
+        and at == accounts.size - 1
+        and account.refunded.units <= months.sum(line => line.settlement.paid.units))
+  }
+}
+
+// Says that the year's amounts are what these accounts and their lines make, given its status.
+spec fn is_year_of(year: Year, accounts: [Account], months: [Line]) -> Bool {
+  has_sums_of(year, months)
+    and year.refunded == accounts.last()?.refunded
+    and if year.status == :final { is_trued_up(year) } else { is_plain_sum(year, months) }
+}
+
 // A final year is settled just as a month is, from its months' sums.
 fn settle_year(accounts: [Account], months: [Line], status: Status) -> Year {
   require accounts.size == months.size > 0
+
+  claim succeeds == is_sound_year(accounts, months, status)
+  claim if succeeds {
+    result.status == status and is_year_of(result, accounts, months)
+  }
+
+  // The airport keeps its share of sales, and a true-up never costs the vendor anything.
+  claim if succeeds {
+    months.sum(line => line.settlement.percentage_rent.units)
+      <= result.rent.units
+      <= months.sum(line => line.settlement.rent.units)
+  }
+
+  // The year ends square, and no money is returned twice, or without having been paid.
+  claim if succeeds {
+    paid = months.sum(line => line.settlement.paid.units)
+    returned = accounts.sum(account => account.refunded.units) + result.credit.units
+    returned <= paid and paid - returned + result.due.units == result.rent.units
+  }
 
   last = accounts.size - 1
   check_no_refunds(if status == :final { accounts[..last] } else { accounts })
@@ -119,10 +240,36 @@ fn settle_year(accounts: [Account], months: [Line], status: Status) -> Year {
   }
 }
 
+// Says that each of the lease's years is sound. If it has none, nothing can have been refunded.
+pub spec fn has_sound_years(tenant: Kiosk, lines: [Line]) -> Bool {
+  lines.size == tenant.accounts.size
+    and if tenant.lease.year_ends is some(year_ends) {
+      every span in year_spans(year_ends, lines) {
+        is_sound_year(
+          tenant.accounts[span.start..span.end],
+          lines[span.start..span.end],
+          status_of(tenant.lease, year_ends, lines[span.start].month, lines[span.end - 1].month),
+        )
+      }
+    } else {
+      tenant.accounts.all(account => account.refunded == 0)
+    }
+}
+
 // Takes the lines that the kiosk's accounts were settled to, and returns each lease year that has
 // an account. It returns none if the lease has no years.
 internal fn settle(tenant: Kiosk, lines: [Line]) -> List<Year>? {
   require lines.size == tenant.accounts.size
+
+  claim succeeds == has_sound_years(tenant, lines)
+  claim if succeeds { (result is none) == (tenant.lease.year_ends is none) }
+  claim if succeeds and result is some(years) and tenant.lease.year_ends is some(last) {
+    years.size == year_spans(last, lines).size and every at, span in year_spans(last, lines) {
+      year = years[at]
+      year.status == status_of(tenant.lease, last, year.from, year.through)
+        and is_year_of(year, tenant.accounts[span.start..span.end], lines[span.start..span.end])
+    }
+  }
 
   year_ends = tenant.lease.year_ends else {
     check_no_refunds(tenant.accounts)
