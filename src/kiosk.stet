@@ -425,3 +425,37 @@ pub proof fn earlier_accounts_change_nothing(kiosk: Kiosk, gates: [Gate], left_o
     }
   }
 }
+
+// A month's line doesn't depend on the accounts that come after it.
+pub proof fn later_accounts_change_no_line(kiosk: Kiosk, gates: [Gate], kept: Size) {
+  require are_distinct(gates.map(gate => gate.name))
+  require kept <= kiosk.accounts.size
+
+  spec earlier = Kiosk { ..kiosk, accounts: kiosk.accounts[..kept] }
+  claim if kiosk.settle(gates) returns lines { earlier.settle(gates) == lines[..kept] }
+
+  if kiosk.settle(gates) returns lines and kept > 0 {
+    prove earlier.settle(gates) succeeds
+    prove earlier.traffic_history(gates) succeeds and kiosk.traffic_history(gates) succeeds
+    spec history = kiosk.traffic_history(gates)
+    spec start = earlier.traffic_history(gates)
+    prove start.size == history.size - kiosk.accounts.size + kept
+    prove every at, month in earlier.lease_months() { month == kiosk.lease_months()[at] }
+    prove every at, traffic in start { traffic == history[at] }
+
+    spec terms = kiosk.lease.relief
+    relief.later_months_change_nothing(
+      terms,
+      history.map(traffic => terms.standing(traffic)),
+      start.size,
+    )
+    prove start.map(traffic => terms.standing(traffic))
+      == history.map(traffic => terms.standing(traffic))[..start.size]
+    prove every at, line in earlier.settle(gates) { line == lines[at] } by {
+      prove line.traffic == lines[at].traffic
+      prove line.in_relief == lines[at].in_relief
+      prove line.settlement.minimum == lines[at].settlement.minimum
+      prove line.settlement == lines[at].settlement
+    }
+  }
+}

@@ -4,7 +4,8 @@ must not panic
 import time { YearMonth }
 import ./kiosk { Account, CalendarMonth, Kiosk, Lease, Line, Problem }
 import ./rent
-import ./units { Money, total }
+import ./traffic { Gate }
+import ./units { Money, are_distinct, total }
 
 pub type Status =
   | partial  // Its first month has no account.
@@ -280,4 +281,96 @@ internal fn settle(tenant: Kiosk, lines: [Line]) -> List<Year>? {
     status = status_of(tenant.lease, year_ends, lines[span.start].month, lines[span.end - 1].month)
     settle_year(tenant.accounts[span.start..span.end], lines[span.start..span.end], status)
   })
+}
+
+// Says that the month that's `offset` months after `from` is in the lease, and in the same lease
+// year. It counts months, since a year may end after the last one that can be written.
+spec fn is_in_year(lease: Lease, from: YearMonth, offset: Int) -> Bool {
+  lease.year_ends is some(year_ends)
+    and lease.first_month is some(first)
+    and from.months_until(first) <= offset
+    and (if lease.last_month is some(last) { offset <= from.months_until(last) })
+    and (from.month + offset - year_ends).ceil_div(12) == (from.month - year_ends).ceil_div(12)
+}
+
+// Says that the year's status is what its accounts show. It's final just when each of its months
+// has an account, and partial just when it has a month before its first account.
+spec fn has_true_status(lease: Lease, year: Year) -> Bool {
+  (year.status == :partial) == is_in_year(lease, year.from, -1)
+    and (year.status == :final) == every offset: Int {
+      if is_in_year(lease, year.from, offset) {
+        0 <= offset <= year.from.months_until(year.through)
+      }
+    }
+}
+
+proof fn status_is_true(lease: Lease, year_ends: CalendarMonth, year: Year) {
+  spec last = year.from.months_until(year.through)
+
+  require lease.year_ends == year_ends and last >= 0
+  require is_in_year(lease, year.from, 0) and is_in_year(lease, year.from, last)
+  require year.status == status_of(lease, year_ends, year.from, year.through)
+
+  claim has_true_status(lease, year)
+
+  prove if year.status == :partial { is_in_year(lease, year.from, -1) }
+  prove if year.status == :open { is_in_year(lease, year.from, last + 1) }
+}
+
+// No year is trued up while one of its months is missing, and no complete year is passed over.
+pub proof fn statuses_follow_the_accounts(tenant: Kiosk, gates: [Gate]) {
+  require are_distinct(gates.map(gate => gate.name))
+
+  claim if tenant.settle(gates) returns lines and settle(tenant, lines) returns some(years) {
+    are_consecutive(lines) and every year in years { has_true_status(tenant.lease, year) }
+  }
+
+  if tenant.settle(gates) returns lines
+      and settle(tenant, lines) returns some(years)
+      and tenant.lease.year_ends is some(year_ends) {
+    prove are_consecutive(lines)
+    prove every at, year in years { has_true_status(tenant.lease, year) } by {
+      spec span = year_spans(year_ends, lines)[at]
+      prove year.from == lines[span.start].month and year.through == lines[span.end - 1].month
+      prove is_in_year(tenant.lease, year.from, 0)
+      prove is_in_year(tenant.lease, year.from, year.from.months_until(year.through))
+      status_is_true(tenant.lease, year_ends, year)
+    }
+  }
+}
+
+// A year that's final stays as it is when later accounts are added.
+pub proof fn later_accounts_change_no_final_year(tenant: Kiosk, gates: [Gate], kept: Size) {
+  require are_distinct(gates.map(gate => gate.name))
+  require kept <= tenant.accounts.size
+
+  spec earlier = Kiosk { ..tenant, accounts: tenant.accounts[..kept] }
+  claim if tenant.settle(gates) returns lines
+      and settle(tenant, lines) returns some(years)
+      and earlier.settle(gates) returns earlier_lines
+      and settle(earlier, earlier_lines) returns some(earlier_years) {
+    every at, year in earlier_years {
+      if year.status == :final { years.get(at) == year }
+    }
+  }
+
+  kiosk.later_accounts_change_no_line(tenant, gates, kept)
+  if tenant.settle(gates) returns lines
+      and settle(tenant, lines) returns some(years)
+      and earlier.settle(gates) returns earlier_lines
+      and settle(earlier, earlier_lines) returns some(earlier_years)
+      and tenant.lease.year_ends is some(year_ends) {
+    prove earlier_lines == lines[..kept]
+    prove are_consecutive(lines)
+    prove every at, year in earlier_years {
+      if year.status == :final { years.get(at) == year }
+    } by {
+      spec span = year_spans(year_ends, earlier_lines)[at]
+      prove year.through == lines[span.end - 1].month
+      prove tenant.lease.last_month != year.through or span.end == lines.size
+      prove year_spans(year_ends, lines).get(at) == span
+      prove earlier_lines[span.start..span.end] == lines[span.start..span.end]
+      prove earlier.accounts[span.start..span.end] == tenant.accounts[span.start..span.end]
+    }
+  }
 }

@@ -95,3 +95,12 @@ pub spec fn follows_terms(
         ends_run(standings, month, terms.months_to_start, :low)
       }
 }
+
+// Whether a month has relief doesn't depend on the months after it.
+pub proof fn later_months_change_nothing(terms: Terms, standings: [Standing], kept: Size) {
+  require kept <= standings.size
+
+  claim every month in 0..kept {
+    terms.months_in_relief(standings[..kept])[month] == terms.months_in_relief(standings)[month]
+  }
+}
