@@ -410,7 +410,6 @@ pub proof fn earlier_accounts_change_nothing(kiosk: Kiosk, gates: [Gate], left_o
   if kiosk.settle(gates) returns lines and left_off < kiosk.accounts.size {
     prove later.settle(gates) succeeds
     prove later.lease_months() == kiosk.lease_months()
-    prove later.traffic_history(gates) succeeds and kiosk.traffic_history(gates) succeeds
     prove every at, traffic in later.traffic_history(gates) {
       traffic == kiosk.traffic_history(gates)[at]
     }

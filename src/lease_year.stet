@@ -333,7 +333,6 @@ pub proof fn statuses_follow_the_accounts(tenant: Kiosk, gates: [Gate]) {
       spec span = year_spans(year_ends, lines)[at]
       prove year.from == lines[span.start].month and year.through == lines[span.end - 1].month
       prove is_in_year(tenant.lease, year.from, 0)
-      prove is_in_year(tenant.lease, year.from, year.from.months_until(year.through))
       status_is_true(tenant.lease, year_ends, year)
     }
   }
@@ -370,7 +369,6 @@ pub proof fn later_accounts_change_no_final_year(tenant: Kiosk, gates: [Gate], k
       prove tenant.lease.last_month != year.through or span.end == lines.size
       prove year_spans(year_ends, lines).get(at) == span
       prove earlier_lines[span.start..span.end] == lines[span.start..span.end]
-      prove earlier.accounts[span.start..span.end] == tenant.accounts[span.start..span.end]
     }
   }
 }
