@@ -216,6 +216,17 @@ test "months that are out of order aren't reported as a missing route" {
   expect airport.settle() fails :bad_accounts("lounge", :first_month_too_late(_, _))
 }
 
+test "a year end with no first month isn't reported as a missing route" {
+  april = YearMonth { year: 2026, month: 4 }
+  detour = Detour { from: april, through: april, routes: [Route { via: ["lounge"] }] }
+  var airport = lounge_reached_by(detour)
+  airport.kiosks[0].lease.year_ends = 12
+  expect airport.settle() succeeds
+
+  airport.kiosks[0].lease.first_month = none
+  expect airport.settle() fails :bad_accounts("lounge", :years_without_first_month)
+}
+
 test "a problem with a kiosk's months names the kiosk" {
   var airport = sample()
   airport.kiosks[1].accounts.reverse()

@@ -299,6 +299,11 @@ pub spec fn has_sound_accounts(kiosk: Kiosk, gates: [Gate]) -> Bool {
 // Checks that the accounts are for consecutive months, and are neither before the lease nor after
 // it.
 internal fn Kiosk.check_order(self) {
+  // Without a first month, accounts that begin midyear would pass for a short first year.
+  if @lease.year_ends is not none and @lease.first_month is none {
+    fail Problem.years_without_first_month
+  }
+
   for at in 1..@accounts.size {
     previous = @accounts[at - 1].month
     next = @accounts[at].month
@@ -368,11 +373,6 @@ internal fn Kiosk.settle(self, gates: [Gate]) -> List<Line> {
           or kept * whole - whole / 2 <= account.sales.units * @lease.percent_of_sales.units)
         and (kept >= guaranteed or line.traffic.actual < line.traffic.baseline)
     }
-  }
-
-  // Accounts that begin midyear would pass for a short first year.
-  if @lease.year_ends is not none and @lease.first_month is none {
-    fail Problem.years_without_first_month
   }
 
   @check_order()
