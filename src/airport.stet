@@ -209,6 +209,15 @@ fn Airport.check_places(self) {
 fn statement_for(tenant: Kiosk, gates: [Gate]) -> Statement {
   proved require are_distinct(gates.map(gate => gate.name))
 
+  claim succeeds == can_be_settled(tenant, gates)
+  claim if succeeds {
+    result.kiosk == tenant.name
+      and result.lines == tenant.settle(gates)
+      and result.years == lease_year.settle(tenant, result.lines)
+      and result.total_credit.units == cents_credited(result.lines, result.years)
+      and result.total_due.units == cents_due(result.lines, result.years)
+  }
+
   name = tenant.name
   lines = tenant.settle(gates) catch e {
     match e {

@@ -64,6 +64,13 @@ fn year_spans(year_ends: CalendarMonth, lines: [Line]) -> List<Span> {
     }
   }
 
+  // None runs on into the next year.
+  claim if are_consecutive(lines) {
+    every span in result {
+      months_into_year(year_ends, lines[span.start].month) + span.end - span.start <= 12
+    }
+  }
+
   first = lines.first() else return []
   skipped = months_into_year(year_ends, first.month)
   List.filled_by((skipped + lines.size).ceil_div(12), year => Span {
@@ -260,7 +267,7 @@ pub spec fn has_sound_years(tenant: Kiosk, lines: [Line]) -> Bool {
 // Takes the lines that the kiosk's accounts were settled to, and returns each lease year that has
 // an account. It returns none if the lease has no years.
 internal fn settle(tenant: Kiosk, lines: [Line]) -> List<Year>? {
-  require lines.size == tenant.accounts.size
+  proved require lines.size == tenant.accounts.size
 
   claim succeeds == has_sound_years(tenant, lines)
   claim if succeeds { (result is none) == (tenant.lease.year_ends is none) }
@@ -308,7 +315,9 @@ proof fn status_is_true(lease: Lease, year_ends: CalendarMonth, year: Year) {
   spec last = year.from.months_until(year.through)
 
   require lease.year_ends == year_ends and last >= 0
-  require is_in_year(lease, year.from, 0) and is_in_year(lease, year.from, last)
+  require months_into_year(year_ends, year.from) + last < 12
+  require lease.first_month is some(first) and first <= year.from
+  require year.through <= (lease.last_month else year.through)
   require year.status == status_of(lease, year_ends, year.from, year.through)
 
   claim has_true_status(lease, year)
@@ -332,7 +341,10 @@ pub proof fn statuses_follow_the_accounts(tenant: Kiosk, gates: [Gate]) {
     prove every at, year in years { has_true_status(tenant.lease, year) } by {
       spec span = year_spans(year_ends, lines)[at]
       prove year.from == lines[span.start].month and year.through == lines[span.end - 1].month
-      prove is_in_year(tenant.lease, year.from, 0)
+      prove year.from.months_until(year.through) == span.end - 1 - span.start
+      prove months_into_year(year_ends, year.from) + year.from.months_until(year.through) < 12
+      prove tenant.lease.first_month is some(first) and first <= year.from
+      prove year.through <= (tenant.lease.last_month else year.through)
       status_is_true(tenant.lease, year_ends, year)
     }
   }

@@ -36,6 +36,8 @@ fn year_cells(year: Year) -> List<Text> {
 
 // A row with a label in the first column, and amounts in the last ones.
 fn summary_cells(label: Str, money: [Money]) -> List<Text> {
+  require money.size < headings.size
+
   blanks = List<Text>.filled(headings.size - 1 - money.size, "")
   [Text(label)] + blanks + money.map(amount => amount.text().with_commas())
 }
