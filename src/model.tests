@@ -478,6 +478,19 @@ test "later accounts never change a final year, or its lines" (seed: u64, kept: 
   }
 }
 
+test "later counts never change a final year, or its lines" (seed: u64, kept: u8) {
+  var records = any_refunded_airport(seed)
+  later = records.settle()[0]
+  last = later.lines[Int(kept) % later.lines.size].month
+  for edit tenant in records.kiosks { tenant.accounts.retain(account => account.month <= last) }
+  for edit gate in records.gates { gate.passengers.retain((month, _) => month <= last) }
+
+  statement = records.settle()[0]
+  expect statement.lines == later.lines.filter(line => line.month <= last)
+  expect (statement.years else []).filter(year => year.status == :final)
+    == (later.years else []).filter(year => year.status == :final and year.through <= last)
+}
+
 test "a refunded year's accounts can be left off all together, but not in part" (seed: u64) {
   records = any_refunded_airport(seed)
   for number, statement in records.settle() {

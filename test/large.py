@@ -73,6 +73,23 @@ with subprocess.Popen(command, stdout=subprocess.PIPE, stderr=subprocess.PIPE) a
     assert b"the output is incomplete" in program.stderr.read()
     assert program.wait() == 3
 
+# With years that end in June, the months are as they were, and the last year is still open.
+yearly = {**airport, "kiosks": [kiosk(number) for number in range(KIOSKS)]}
+for each in yearly["kiosks"]:
+    each["lease"]["year_ends"] = 6
+    each["accounts"][-7]["refunded"] = 500
+records = json.dumps(yearly).encode()
+assert subprocess.check_output(command[:1], input=records).count(b"\nfinal ") == 20 * KIOSKS
+trued_up = subprocess.check_output(command[:1] + ["--json"], input=records)
+for monthly, statement in zip(statements, json.loads(trued_up, parse_float=Decimal), strict=True):
+    assert statement["months"] == monthly["months"], statement["kiosk"]
+    assert [year["status"] for year in statement["years"]] == ["final"] * 20 + ["open"]
+
+    # In the year that relief starts, four months' percentage rent goes toward the others' minimum.
+    gain = 4 * 1000 if monthly["total_credit"] else 0
+    net = statement["total_credit"] - statement["total_due"]
+    assert net == monthly["total_credit"] + gain - 500, statement["kiosk"]
+
 # With accounts from the middle of the closure, every kiosk's months are as they were.
 for each in airport["kiosks"]:
     each["accounts"] = each["accounts"][-12:]

@@ -47,6 +47,13 @@ fn main() {
   line = records.settle()[0].lines[0]
   Console.print("lost {line.traffic.lost()}, credit {line.settlement.credit}")
 
+  records.kiosks[0].lease.first_month = may
+  records.kiosks[0].lease.year_ends = 5
+  records.kiosks[0].accounts[0].refunded = 250
+  for year in records.settle()[0].years else [] {
+    Console.print("{year.status} through {year.through}, credit {year.credit}")
+  }
+
   records.gates[0].passengers.clear()
   _ = records.settle() catch e {
     if e is :bad_traffic(_, :no_count(name, month)) { Console.print("{name} lacks {month}") }
@@ -57,6 +64,7 @@ END
 stet run caller.stet > out
 diff - out <<'END'
 lost 60, credit 600.00
+final through 2026-05, credit 350.00
 A1 lacks 2026-05
 END
 

@@ -23,6 +23,9 @@ expect_text() {
 expect_exit 0 "$PROGRAM" "$examples/pier-closure.json"
 diff "$examples/pier-closure.txt" out
 
+expect_exit 0 "$PROGRAM" "$examples/year-end.json"
+diff "$examples/year-end.txt" out
+
 echo '{' > cut-short.json
 expect_exit 1 "$PROGRAM" cut-short.json
 expect_text err 'ends too soon'
