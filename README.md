@@ -3,6 +3,7 @@
 A kiosk pays the greater of a guaranteed minimum and a percentage of its sales. This library works
 out the traffic that each kiosk lost when gates closed or flights moved, decides when relief starts
 and stops, lowers the minimum, and returns each month's credit against the rent already paid.
+If the lease guarantees its minimum by the year, each finished year is trued up.
 
 ## The command
 
@@ -29,6 +30,44 @@ records, 2 for a wrong option or a file that it can't read, and 3 if it can't wr
 that was closed early. An airport of 250 gates and 400 kiosks takes about a second for 20 years.
 Many detours slow it down: with one for every gate in every month, it takes about 12 seconds.
 
+## Lease years
+A lease with `year_ends` also gets a row for each lease year that has an account.
+`tmp/main examples/year-end.json` prints
+
+    Pier A
+    month    traffic  baseline    lost  low  relief     minimum   of sales        rent        paid     credit   due
+    2026-01   80,000    80,000       0   no      no   10,000.00   8,640.00   10,000.00   10,000.00       0.00  0.00
+    2026-02   78,000    78,000       0   no      no   10,000.00   8,424.00   10,000.00   10,000.00       0.00  0.00
+    2026-03   28,500    95,000  66,500  yes      no   10,000.00   3,078.00   10,000.00   10,000.00       0.00  0.00
+    2026-04   30,000   100,000  70,000  yes      no   10,000.00   3,240.00   10,000.00   10,000.00       0.00  0.00
+    2026-05   31,500   105,000  73,500  yes     yes    3,000.00   3,402.00    3,402.00   10,000.00   6,598.00  0.00
+    2026-06   35,400   118,000  82,600  yes     yes    3,000.00   3,823.20    3,823.20   10,000.00   6,176.80  0.00
+    2026-07  125,000   125,000       0   no     yes   10,000.00  13,500.00   13,500.00   13,500.00       0.00  0.00
+    2026-08  122,000   122,000       0   no      no   10,000.00  13,176.00   13,176.00   13,176.00       0.00  0.00
+    2026-09   98,000    98,000       0   no      no   10,000.00  10,584.00   10,584.00   10,584.00       0.00  0.00
+    2026-10  100,000   100,000       0   no      no   10,000.00  10,800.00   10,800.00   10,800.00       0.00  0.00
+    2026-11   92,000    92,000       0   no      no   10,000.00   9,936.00   10,000.00   10,000.00       0.00  0.00
+    2026-12   97,000    97,000       0   no      no   10,000.00  10,476.00   10,476.00   10,476.00       0.00  0.00
+    final                                            106,000.00  99,079.20  106,000.00  128,536.00  22,536.00  0.00
+    total                                                                                           22,536.00  0.00
+
+**A year's credit replaces its months' credits,** and its due replaces their debts, so don't pay
+both. Here May and June come to 12,774.80, and that's part of the year's 22,536.00. The totals are
+the sums of the years.
+
+| Status | Its accounts | Its amounts |
+|-|-|-|
+| `final` | Every one of its months has one. | It's trued up. |
+| `open` | Its first month has one, but its last doesn't yet. | The plain sums of its months'. |
+| `partial` | Its first month has none. | The plain sums of its months'. |
+
+A final year's rent is the greater of the sum of its months' minimums, after relief, and the sum of
+their percentage rents. Its `paid` is their payments less `refunded`. Its credit is what was paid
+above the rent, and its due is what was paid short. Nothing carries from one year to another. With
+`--json`, `years` follows `months`, and also has each year's `true_up`, which is how much less its
+rent is than its months' rents, and its `relief`, which is how much higher its rent would be with the
+full minimum.
+
 ## The records
 [examples/pier-closure.json](examples/pier-closure.json) shows the layout. Months are written as
 `"2026-03"`, and money and percentages have up to two decimal places.
@@ -46,7 +85,10 @@ Many detours slow it down: with one for every gate in every month, it takes abou
 | `lease.baseline` | The traffic that the lease assumed: `{"agreed": 50000}` each month, or `{"year_starting": "2025-01"}` for the kiosk's own traffic in the same calendar month of that year. |
 | `lease.relief` | A month is low if its traffic is below `threshold` percent of the baseline. Relief starts with `months_to_start` low months in a row, and stops with `months_to_stop` in a row at or above it. A month whose baseline is 0 is neither: it breaks both kinds of run, leaves relief on or off as it was, and keeps its full minimum. |
 | `lease.first_month` | Optional. The month that runs are counted from. **Without it, the lease begins with its first account,** so accounts that begin during a closure get relief late. It can't be after the first account, and must be after the baseline year. Months before the first account get no line. It's ignored if there are no accounts. |
+| `lease.last_month` | Optional. The lease's last month. An account after it is refused. It ends the last lease year, which may be short. |
+| `lease.year_ends` | Optional. The calendar month, 1 to 12, that ends each lease year. It needs `first_month`, which begins the first year, so that year may be short. Without it, each month stands alone. |
 | `kiosks[].accounts` | Consecutive months, each with its `sales`, the rent `paid` less any credit already given, and optionally a `minimum` in place of the lease's. |
+| `accounts[].refunded` | Optional. On a final year's last account, the money already returned for that year, apart from any that's been taken off a month's `paid`. It keeps a later run from crediting it again. It can't be more than the year's payments, or above 0 on any other account. So a refunded year's accounts can be left off all together, but not in part. |
 
 In a month of relief, the minimum is multiplied by traffic / baseline, if that's less than 1.
 [NOTES.md](NOTES.md) has the choices that the specification left open.
@@ -72,8 +114,12 @@ fn main() {
 }
 ```
 
+A statement's `years` is none if its lease has no `year_ends`. Otherwise it lists the years, and those
+are what to bill from, and not the lines.
+
 In src/, `traffic` counts passengers, `relief` finds the months of relief, `rent` prices one month,
-`kiosk` joins those for a lease, and `airport` checks the records and settles every kiosk.
+`kiosk` joins those for a lease, `lease_year` trues up its years, and `airport` checks the records
+and settles every kiosk.
 
 ## What's proved
 **Which records are accepted.** `Airport.settle` never overflows or panics, and it returns
@@ -84,10 +130,13 @@ statements if and only if all of these hold:
 - Each kiosk is passed by a route with a share above 0, which is a usual one, or is in a detour during
   the kiosk's baseline year or its lease's months.
 - Each kiosk's accounts are for consecutive months. If it has any, its lease begins no later than the
-  first of them, and after its baseline year if it has one.
+  first of them, and after its baseline year if it has one. None is after its `last_month`.
+- A lease with `year_ends` has a `first_month`. A `refunded` above 0 is on the last account of a final
+  year, and is no more than that year's payments.
 - Every gate has a count for each month from a lease's first through its last account, and for the
   baseline months that those are compared with.
-- A month's traffic, and a kiosk's total credit and total due in cents, each fit in 63 bits.
+- A month's traffic fits in 63 bits. So, in cents, do a year's sums of its months' amounts, and a
+  kiosk's total credit and total due.
 
 **What the statements say.** For every set that `Airport.settle` returns:
 - A kiosk's traffic counts each route that passes it once, and is never more than the gates' total.
@@ -96,11 +145,17 @@ statements if and only if all of these hold:
   counted from its first month. Each month of a run that stops it has a baseline above 0, and traffic
   at or above the threshold.
 - With the same `first_month`, leaving off a kiosk's earlier accounts never changes a later line.
-- The rent is never below the percentage of sales, rounded to the nearest cent.
+- A month's rent is never below the percentage of sales, rounded to the nearest cent.
 - The minimum falls only in a month of relief, and by the share of traffic that was lost. Relief
   never raises the rent.
-- The credit is exactly what was paid above the rent, and never more than was paid. The totals are
-  the sums of the months.
+- A month's credit is exactly what was paid above its rent, and never more than was paid.
+- With `year_ends`, each line is in exactly one year, and the years are split at just that month. Each
+  year's status and amounts are as "Lease years" says.
+- A year's rent is never below its percentage rent, and never above the sum of its months' rents. Its
+  refund and its credit together are never more than was paid for it.
+- With the same lease and gates, adding later accounts never changes a line or a final year. That
+  adding later months' counts doesn't either is only tested.
+- The totals are the sums of the years if the lease has them, and otherwise of the months.
 
 **What the command does with them.**
 - It decodes what it read, settles those records, and writes their statements in the form that was
@@ -109,7 +164,7 @@ statements if and only if all of these hold:
 - Standard output gets only the statements, or the help when it's asked for.
 - Once its options are accepted, it exits with 0 just when the statements were written. If writing
   them fails, it exits with 3.
-- The JSON reads back as the statements, with every kiosk, month and figure in its place.
+- The JSON reads back as the statements, with every kiosk, month, year and figure in its place.
 
 **Where the proofs stop.** They take the records as true. A gate that's left out of a month with no
 total, a wrong count, or one listed place written for another can still give too much relief or too
