@@ -342,9 +342,10 @@ pub proof fn statuses_follow_the_accounts(tenant: Kiosk, gates: [Gate]) {
       spec span = year_spans(year_ends, lines)[at]
       prove year.from == lines[span.start].month and year.through == lines[span.end - 1].month
       prove year.from.months_until(year.through) == span.end - 1 - span.start
+
+      // Its accounts are all in one lease year, and within the lease.
       prove months_into_year(year_ends, year.from) + year.from.months_until(year.through) < 12
       prove tenant.lease.first_month is some(first) and first <= year.from
-      prove year.through <= (tenant.lease.last_month else year.through)
       status_is_true(tenant.lease, year_ends, year)
     }
   }
@@ -380,7 +381,6 @@ pub proof fn later_accounts_change_no_final_year(tenant: Kiosk, gates: [Gate], k
       prove year.through == lines[span.end - 1].month
       prove tenant.lease.last_month != year.through or span.end == lines.size
       prove year_spans(year_ends, lines).get(at) == span
-      prove earlier_lines[span.start..span.end] == lines[span.start..span.end]
     }
   }
 }
