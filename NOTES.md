@@ -1,13 +1,19 @@
 # Notes
 
 ## Open questions
-None.
+- **Should backdating reach into a lease year that has ended?** The ticket for `backdate` gives relief
+  to all of a run's earlier months, but rule 9 says that later accounts never change a final year.
+  They clash when a run crosses a year end, and rule 9 is kept. With years that end in December and a
+  run of November, December and January, relief begins in January, and the vendor gets nothing for
+  November or December. If such leases do owe those months, either rule 9 has to give way, or the
+  next year needs a way to carry the credit.
 
 ## Rules that must always hold
 1. A passenger counts at most once for each kiosk, however often their walk passes it.
 2. Relief starts only after the lease's number of low months in a row, and stops only after its
    number of consecutive months that each have a baseline above 0 and traffic at or above the
-   threshold. Once such a run is complete, it does start or stop.
+   threshold. Once such a run is complete, it does start or stop. Only `backdate` gives relief to a
+   month before it starts (rule 11).
 3. Relief never takes the rent below the percentage owed on actual sales.
 4. Relief never raises the rent, and a month without relief keeps its full minimum.
 5. A vendor is credited exactly what they paid above the resettled rent, and never money that they
@@ -19,10 +25,18 @@ None.
    line. Leaving off only part of a refunded year is refused.
 9. Adding later accounts never changes a final year, or any of its months' lines.
 10. A year's rent is never below its percentage rent, and never above the sum of its months' rents.
+11. A month is only backdated if it's a low month of a completed run.
+12. Backdating never raises a month's rent, and never takes it below the percentage owed on sales.
 
 ## Other rules
-- Relief isn't backdated. If a lease needs three low months, the third is the first with relief. The
-  month that completes the recovery is the first without it.
+- If a lease needs three low months, the third is the first with relief. With `backdate`, the first
+  two get it too, once the third has an account. Either way, the month that completes the recovery is
+  the first without it.
+- Backdating stops at the start of the lease year in which the run is completed (rule 9). That's so
+  even if the year before is partial, since its lines must be the same as if it were final (rule 8).
+- With `backdate`, a later account can give relief to months that an earlier statement showed without
+  it, unless their lease year has ended.
+- A `backdate` of `null` is refused, like any other value but `true` or `false`.
 - Traffic that's exactly at the threshold isn't low. It breaks a run of low months, and counts toward
   recovery.
 - Lost traffic is measured against a baseline that the lease fixes, and that doesn't roll forward.
