@@ -176,7 +176,17 @@ fn Kiosk.traffic_history(self, gates: [Gate]) -> List<Traffic> {
   @lease_months().map(month => @traffic_in(catchment, month))
 }
 
-fn Lease.months_in_relief(self, history: [Traffic]) -> List<Bool> {
+// Returns the positions of those of `months` that end a lease year.
+fn Lease.year_ends_in(self, months: [YearMonth]) -> Set<Int> {
+  var positions = Set<Int>()
+  for at, month in months {
+    if @year_ends == month.month { positions.add(at) }
+  }
+
+  positions
+}
+
+fn Lease.months_in_relief(self, history: [Traffic], year_ends: Set<Int>) -> List<Bool> {
   claim result.size == history.size and every at in 0..history.size {
     relief.follows_terms(@relief, history.map(traffic => @relief.standing(traffic)), result, at)
   }
@@ -192,7 +202,7 @@ fn Lease.months_in_relief(self, history: [Traffic]) -> List<Bool> {
     }
   }
 
-  @relief.months_in_relief(history.map(traffic => @relief.standing(traffic)))
+  @relief.months_in_relief(history.map(traffic => @relief.standing(traffic)), year_ends)
 }
 
 spec fn is_in_baseline_year(kiosk: Kiosk, month: YearMonth) -> Bool {
@@ -340,7 +350,7 @@ internal fn Kiosk.settle(self, gates: [Gate]) -> List<Line> {
   // Relief follows the runs in all of the lease's months, and the lines are for the last of those.
   claim if succeeds {
     history = @traffic_history(gates)
-    relieved = @lease.months_in_relief(history)
+    relieved = @lease.months_in_relief(history, @lease.year_ends_in(@lease_months()))
     history.size >= result.size and every at, line in result {
       position = history.size - result.size + at
       line.month == @lease_months()[position] and line.in_relief == relieved[position]
@@ -385,7 +395,7 @@ internal fn Kiosk.settle(self, gates: [Gate]) -> List<Line> {
   }
 
   traffic = @traffic_history(gates)
-  in_relief = @lease.months_in_relief(traffic)
+  in_relief = @lease.months_in_relief(traffic, @lease.year_ends_in(@lease_months()))
   months_before = traffic.size - @accounts.size
   List.filled_by(@accounts.size, at => {
     month = months_before + at

@@ -104,6 +104,40 @@ test "a run carries on across a year end, and relief and a month's own minimum r
   expect years_of(airport)[1] is Year { full_minimum: 2_200, minimum: 1_700, relief: 500, .. }
 }
 
+// The same kiosk with `backdate`. Its traffic is low from March through June, and it takes four
+// such months to start relief.
+fn closed_over_year_end(first: Int, last: Int) -> Airport {
+  var airport = records(first, last)
+  for number in 3..=6 { airport.gates[0].passengers[month(number)] = 50 }
+  airport.kiosks[0].lease.relief.months_to_start = 4
+  airport.kiosks[0].lease.relief.backdate = true
+  airport
+}
+
+fn months_with_relief(airport: Airport) -> List<Int> {
+  airport.settle()[0].lines.filter(line => line.in_relief).map(line => line.month.month)
+}
+
+test "a run that's completed after a year end leaves the final year as it was" {
+  before = closed_over_year_end(2, 4).settle()[0]
+  after = closed_over_year_end(2, 6).settle()[0]
+  expect before.years is some([Year { status: :final, relief: 0, .. }])
+  expect after.years?.get(0) == before.years?.get(0) and after.lines[..3] == before.lines
+  expect months_with_relief(closed_over_year_end(2, 6)) == [5, 6]
+}
+
+test "a partial year isn't backdated into either, so its lines are those of the final year" {
+  first = each(3, 4, 5)
+  expect closed_over_year_end(first, 6).settle()[0].lines
+    == closed_over_year_end(2, 6).settle()[0].lines[first - 2..]
+}
+
+test "a run that no year end splits is backdated in full" {
+  var airport = closed_over_year_end(2, 6)
+  airport.kiosks[0].lease.year_ends = each(none, 2, 6, 12)
+  expect months_with_relief(airport) == [3, 4, 5, 6]
+}
+
 test "a lease with no year end has no years, and one with no accounts has an empty list" {
   expect years_of(records(2, 1)).is_empty()
 

@@ -9,6 +9,7 @@ pub data Terms {
   threshold: Percent,  // Traffic is low when it's below this share of the baseline.
   months_to_start: MonthCount,
   months_to_stop: MonthCount,
+  backdate: Bool = false,  // whether the earlier months of a run that starts relief get it too
 }
 
 pub fn Terms.is_low(self, traffic: Traffic) -> Bool {
@@ -34,8 +35,29 @@ pub spec fn ends_run(standings: [Standing], last: Int, length: Int, standing: St
 }
 
 // Takes the standing of each of a series of consecutive months, and returns whether each has
-// relief. A change takes effect in the month that completes its run.
-pub fn Terms.months_in_relief(self, standings: [Standing]) -> List<Bool> {
+// relief. `year_ends` has the positions of those that end a lease year. Relief is never backdated
+// across one, since that would change a year that's already final.
+pub fn Terms.months_in_relief(
+  self,
+  standings: [Standing],
+  year_ends: Set<Int> = Set(),
+) -> List<Bool> {
+  var in_relief = @months_in_force(standings)
+  if not @backdate { return in_relief }
+
+  // A low month that leads into relief is part of the run that started it.
+  for month in reverse 0..standings.size - 1 {
+    if standings[month] == :low and in_relief[month + 1] and not year_ends.has(month) {
+      in_relief[month] = true
+    }
+  }
+
+  in_relief
+}
+
+// Returns whether each month has relief, before any backdating. A change takes effect in the month
+// that completes its run.
+internal fn Terms.months_in_force(self, standings: [Standing]) -> List<Bool> {
   claim result.size == standings.size
   claim every month in 0..standings.size { follows_terms(self, standings, result, month) }
 

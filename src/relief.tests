@@ -37,6 +37,36 @@ test "a run that's longer than the records never completes" {
   expect timeline("L...", start: 1, stop: Int.max_value()) == "RRRR"
 }
 
+// The same with `backdate`, where `year_ends` has the positions of the months that end a year.
+fn backdated(months: Str, start: MonthCount, stop: MonthCount, year_ends: [Int] = []) -> Text {
+  terms = Terms { threshold: 80, months_to_start: start, months_to_stop: stop, backdate: true }
+  in_relief = terms.months_in_relief(months.bytes.map(standing_of), Set.of(year_ends))
+  in_relief.map(is_on => if is_on { "R" } else { "." }).join("")
+}
+
+test "backdated relief begins with each run that starts it, and stops as usual" {
+  expect backdated(".LLLL...", start: 3, stop: 2) == ".RRRRR.."
+  expect backdated("LLL..LLL", start: 3, stop: 2) == "RRRR.RRR"
+  expect backdated("L.LL.", start: 1, stop: 1) == "R.RR."
+  expect backdated("", start: 1, stop: 1) == ""
+}
+
+test "a run that's broken or still too short isn't backdated" {
+  expect backdated("LL.LL", start: 3, stop: 2) == "....."
+  expect backdated("LL.LLL", start: 3, stop: 2) == "...RRR"
+  expect backdated("LL0LLL", start: 3, stop: 2) == "...RRR"
+  expect backdated("LLL..LL", start: 3, stop: 2) == "RRRR..."
+  expect backdated("LLLL", start: Int.max_value(), stop: 1) == "...."
+}
+
+test "a run counts across a year end, but isn't backdated across one" {
+  expect backdated(".LLLL", start: 3, stop: 2, year_ends: [0]) == ".RRRR"
+  expect backdated(".LLLL", start: 3, stop: 2, year_ends: [1]) == "..RRR"
+  expect backdated(".LLLL", start: 3, stop: 2, year_ends: [2]) == "...RR"
+  expect backdated(".LLLL", start: 3, stop: 2, year_ends: [3]) == ".RRRR"
+  expect backdated("L".repeat(16), start: 16, stop: 2, year_ends: [1, 13]) == "..............RR"
+}
+
 test "traffic is low only below the threshold" {
   terms = Terms { threshold: 80, months_to_start: 1, months_to_stop: 1 }
   expect terms.is_low(Traffic { actual: 799, baseline: 1_000 })
