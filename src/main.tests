@@ -551,3 +551,171 @@ test "a refund for a partial year, or of more than was paid, is refused" with sc
     )
   })
 }
+
+const backdated_example: Str = embed "../examples/backdated.json"
+const backdated_statement: Str = embed "../examples/backdated.txt"
+const backdate_path = "kiosks.0.lease.relief.backdate"
+
+test "backdating credits the months that the vendor waited" with scenarios {
+  with_tool(() => {
+    expect run_command("", input: backdated_example)
+      == CommandResult { stdout: backdated_statement }
+  })
+}
+
+test "backdated months count in their year" with scenarios {
+  expected = """
+    Pier A
+    month    traffic  baseline    lost  low  relief    minimum   of sales       rent        paid     credit   due
+    2026-01   80,000    80,000       0   no      no  10,000.00   8,640.00  10,000.00   10,000.00       0.00  0.00
+    2026-02   78,000    78,000       0   no      no  10,000.00   8,424.00  10,000.00   10,000.00       0.00  0.00
+    2026-03   28,500    95,000  66,500  yes     yes   3,000.00   3,078.00   3,078.00   10,000.00   6,922.00  0.00
+    2026-04   30,000   100,000  70,000  yes     yes   3,000.00   3,240.00   3,240.00   10,000.00   6,760.00  0.00
+    2026-05   31,500   105,000  73,500  yes     yes   3,000.00   3,402.00   3,402.00   10,000.00   6,598.00  0.00
+    2026-06   35,400   118,000  82,600  yes     yes   3,000.00   3,823.20   3,823.20   10,000.00   6,176.80  0.00
+    2026-07  125,000   125,000       0   no     yes  10,000.00  13,500.00  13,500.00   13,500.00       0.00  0.00
+    2026-08  122,000   122,000       0   no      no  10,000.00  13,176.00  13,176.00   13,176.00       0.00  0.00
+    2026-09   98,000    98,000       0   no      no  10,000.00  10,584.00  10,584.00   10,584.00       0.00  0.00
+    2026-10  100,000   100,000       0   no      no  10,000.00  10,800.00  10,800.00   10,800.00       0.00  0.00
+    2026-11   92,000    92,000       0   no      no  10,000.00   9,936.00  10,000.00   10,000.00       0.00  0.00
+    2026-12   97,000    97,000       0   no      no  10,000.00  10,476.00  10,476.00   10,476.00       0.00  0.00
+    final                                            92,000.00  99,079.20  99,079.20  128,536.00  29,456.80  0.00
+    total                                                                                         29,456.80  0.00
+    """
+  with_tool(() => {
+    expect run_command("", input: with_years(backdated_example, 12))
+      == CommandResult { stdout: "{expected}\n" }
+  })
+}
+
+// Returns the example with `backdate`, and one gate, which has these counts from January 2026 on.
+// The kiosk has an account from then on for each of `sales`, and paid 9,000 in each.
+fn backdating(months_to_start: Int, counts: [Int], sales: [Int]) -> Text {
+  terms = """
+    \{"threshold": 75, "months_to_start": {months_to_start}, "months_to_stop": 2, "backdate": true}
+    """
+  var records = example_with("gates.1", none)
+  records = edited(records, "kiosks.0.lease.relief", terms)
+  records = edited(records, "gates.0.passengers", "\{}")
+  for at, count in counts {
+    records = edited(records, "gates.0.passengers.2026-{(at + 1).zero_pad(2)}", "{count}")
+  }
+
+  accounts = List.filled_by(sales.size, at => """
+    \{"month": "2026-{(at + 1).zero_pad(2)}", "sales": {sales[at]}, "paid": 9000}
+    """)
+  edited(records, "kiosks.0.accounts", "[{accounts.join(",")}]")
+}
+
+test "a broken run isn't backdated, nor one that only a later count completes" with scenarios {
+  records = backdating(
+    months_to_start: 3,
+    counts: [20_000, 20_000, 37_500, 20_000, 20_000, 20_000],
+    sales: [25_000, 25_000, 50_000, 25_000, 25_000],
+  )
+  expected = """
+    Pier A Coffee
+    month    traffic  baseline    lost  low  relief   minimum  of sales      rent      paid  credit   due
+    2026-01   20,000    50,000  30,000  yes      no  9,000.00  3,000.00  9,000.00  9,000.00    0.00  0.00
+    2026-02   20,000    50,000  30,000  yes      no  9,000.00  3,000.00  9,000.00  9,000.00    0.00  0.00
+    2026-03   37,500    50,000  12,500   no      no  9,000.00  6,000.00  9,000.00  9,000.00    0.00  0.00
+    2026-04   20,000    50,000  30,000  yes      no  9,000.00  3,000.00  9,000.00  9,000.00    0.00  0.00
+    2026-05   20,000    50,000  30,000  yes      no  9,000.00  3,000.00  9,000.00  9,000.00    0.00  0.00
+    total                                                                                      0.00  0.00
+    """
+  with_tool(() => {
+    expect run_command("", input: records) == CommandResult { stdout: "{expected}\n" }
+  })
+}
+
+test "each closure is backdated, for just the lease that says so" with scenarios {
+  records = backdating(
+    months_to_start: 2,
+    counts: [25_000, 10_000, 40_000, 45_000, 30_000, 0, 50_000],
+    sales: [30_000, 20_000, 50_000, 60_000, 50_000, 0, 70_000],
+  )
+  coffee = json.parse(records).at("kiosks").item(0).json()
+  news = edited(edited(coffee, "name", `"Pier A News"`), "lease.relief.backdate", "false")
+  expected = """
+    Pier A Coffee
+    month    traffic  baseline    lost  low  relief   minimum  of sales      rent      paid     credit   due
+    2026-01   25,000    50,000  25,000  yes     yes  4,500.00  3,600.00  4,500.00  9,000.00   4,500.00  0.00
+    2026-02   10,000    50,000  40,000  yes     yes  1,800.00  2,400.00  2,400.00  9,000.00   6,600.00  0.00
+    2026-03   40,000    50,000  10,000   no     yes  7,200.00  6,000.00  7,200.00  9,000.00   1,800.00  0.00
+    2026-04   45,000    50,000   5,000   no      no  9,000.00  7,200.00  9,000.00  9,000.00       0.00  0.00
+    2026-05   30,000    50,000  20,000  yes     yes  5,400.00  6,000.00  6,000.00  9,000.00   3,000.00  0.00
+    2026-06        0    50,000  50,000  yes     yes      0.00      0.00      0.00  9,000.00   9,000.00  0.00
+    2026-07   50,000    50,000       0   no     yes  9,000.00  8,400.00  9,000.00  9,000.00       0.00  0.00
+    total                                                                                    24,900.00  0.00
+
+    Pier A News
+    month    traffic  baseline    lost  low  relief   minimum  of sales      rent      paid     credit   due
+    2026-01   25,000    50,000  25,000  yes      no  9,000.00  3,600.00  9,000.00  9,000.00       0.00  0.00
+    2026-02   10,000    50,000  40,000  yes     yes  1,800.00  2,400.00  2,400.00  9,000.00   6,600.00  0.00
+    2026-03   40,000    50,000  10,000   no     yes  7,200.00  6,000.00  7,200.00  9,000.00   1,800.00  0.00
+    2026-04   45,000    50,000   5,000   no      no  9,000.00  7,200.00  9,000.00  9,000.00       0.00  0.00
+    2026-05   30,000    50,000  20,000  yes      no  9,000.00  6,000.00  9,000.00  9,000.00       0.00  0.00
+    2026-06        0    50,000  50,000  yes     yes      0.00      0.00      0.00  9,000.00   9,000.00  0.00
+    2026-07   50,000    50,000       0   no     yes  9,000.00  8,400.00  9,000.00  9,000.00       0.00  0.00
+    total                                                                                    17,400.00  0.00
+    """
+  with_tool(() => {
+    expect run_command("", input: edited(records, "kiosks", "[{coffee},{news}]"))
+      == CommandResult { stdout: "{expected}\n" }
+  })
+}
+
+test "--json shows a backdated month, in a run that began before the accounts" with scenarios {
+  accounts = `[{"month": "2026-02", "sales": 25000, "paid": 3000, "minimum": 9500.01},`
+    + `{"month": "2026-03", "sales": 10000, "paid": 9000}]`
+  var records = backdating(months_to_start: 3, counts: [20_000, 20_000, 10_000], sales: [])
+  records = edited(records, "kiosks.0.lease.first_month", `"2026-01"`)
+  records = edited(records, "kiosks.0.accounts", accounts)
+  figures = """
+    month     traffic baseline lost  is_low in_relief sales    full_minimum minimum percentage_rent rent    relief  paid    credit  due
+    "2026-02" 20000   50000    30000 true   true      25000.00 9500.01      3800.00 3000.00         3800.00 5700.01 3000.00 0.00    800.00
+    "2026-03" 10000   50000    40000 true   true      10000.00 9000.00      1800.00 1200.00         1800.00 7200.00 9000.00 7200.00 0.00
+    """
+  expected = `[{"kiosk":"Pier A Coffee","months":`
+    + json_of(figures)
+    + `,"total_credit":7200.00,"total_due":800.00}]`
+  with_tool(() => {
+    expect run_command("--json", input: records)
+      == CommandResult { stdout: "{json.pretty(expected)}\n" }
+  })
+}
+
+test "backdating doesn't reach past a month with a baseline of 0" with scenarios {
+  var records = backdating(months_to_start: 2, counts: [20_000, 0, 20_000, 20_000, 50_000], sales: [
+    25_000, 0, 25_000, 25_000, 70_000,
+  ])
+  records = edited(records, "kiosks.0.lease.baseline", `{"year_starting": "2025-01"}`)
+  for month in 1..=12 {
+    count = if month == 2 { "0" } else { "50000" }
+    records = edited(records, "gates.0.passengers.2025-{month.zero_pad(2)}", count)
+  }
+
+  expected = """
+    Pier A Coffee
+    month    traffic  baseline    lost  low  relief   minimum  of sales      rent      paid     credit   due
+    2026-01   20,000    50,000  30,000  yes      no  9,000.00  3,000.00  9,000.00  9,000.00       0.00  0.00
+    2026-02        0         0       0   no      no  9,000.00      0.00  9,000.00  9,000.00       0.00  0.00
+    2026-03   20,000    50,000  30,000  yes     yes  3,600.00  3,000.00  3,600.00  9,000.00   5,400.00  0.00
+    2026-04   20,000    50,000  30,000  yes     yes  3,600.00  3,000.00  3,600.00  9,000.00   5,400.00  0.00
+    2026-05   50,000    50,000       0   no     yes  9,000.00  8,400.00  9,000.00  9,000.00       0.00  0.00
+    total                                                                                    10,800.00  0.00
+    """
+  with_tool(() => {
+    expect run_command("", input: records) == CommandResult { stdout: "{expected}\n" }
+  })
+}
+
+test "a backdate of false changes nothing, and one that isn't a Bool is refused" with scenarios {
+  with_tool(() => {
+    expect run_command("", input: example_with(backdate_path, "false"))
+      == CommandResult { stdout: example_statement }
+    for value in [`"yes"`, `"true"`, "1", "0", "null", "[]", "\{}"] {
+      expect_refusal(example_with(backdate_path, value), `lease.relief.backdate": `)
+    }
+  })
+}

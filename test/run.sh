@@ -26,6 +26,9 @@ diff "$examples/pier-closure.txt" out
 expect_exit 0 "$PROGRAM" "$examples/year-end.json"
 diff "$examples/year-end.txt" out
 
+expect_exit 0 "$PROGRAM" "$examples/backdated.json"
+diff "$examples/backdated.txt" out
+
 echo '{' > cut-short.json
 expect_exit 1 "$PROGRAM" cut-short.json
 expect_text err 'ends too soon'
