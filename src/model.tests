@@ -3,7 +3,7 @@ import json
 import random { Rng }
 import time { YearMonth }
 import ./airport { Airport }
-import ./kiosk { Account, Kiosk, Lease }
+import ./kiosk { Account, Kiosk, Lease, Line }
 import ./lease_year { Year }
 import ./relief
 import ./report
@@ -57,6 +57,7 @@ fn any_kiosk(edit rng: Rng, name: Str) -> Kiosk {
       threshold: Percentage(25 * rng.below(5)),
       months_to_start: 1 + rng.below(3),
       months_to_stop: 1 + rng.below(3),
+      backdate: rng.below(2) == 0,
     },
     first_month: if has_first_month { some(months[lease_start]) } else { none },
     last_month: if rng.below(2) == 0 {
@@ -150,9 +151,17 @@ data Outcome {
   due: Int,
 }
 
-fn model(gates: [Gate], tenant: Kiosk) -> List<Outcome> {
+data Measured { month: YearMonth, actual: Int, baseline: Int, is_low: Bool, in_relief: Bool }
+
+// Numbers the lease years by the calendar year that they end in. A lease with none is all one.
+fn model_year_of(lease: Lease, month: YearMonth) -> Int {
+  year_ends = lease.year_ends else return 0
+  if month.month <= year_ends { month.year } else { month.year + 1 }
+}
+
+fn model_relief(gates: [Gate], tenant: Kiosk) -> List<Measured> {
   terms = tenant.lease.relief
-  var outcomes = List<Outcome>(), history = "", in_relief = false
+  var measured = List<Measured>(), history = "", in_relief = false
   for at, month in months {
     if month < (tenant.lease.first_month else tenant.accounts[0].month) { continue }
 
@@ -164,9 +173,27 @@ fn model(gates: [Gate], tenant: Kiosk) -> List<Outcome> {
 
     is_low = actual * 10_000 < baseline * terms.threshold.units
     history.add(if baseline == 0 { "0" } else if is_low { "L" } else { "." })
-    if history.ends_with("L".repeat(terms.months_to_start)) { in_relief = true }
+    starts = not in_relief and history.ends_with("L".repeat(terms.months_to_start))
+    if starts { in_relief = true }
     if history.ends_with(".".repeat(terms.months_to_stop)) { in_relief = false }
+    measured.push(Measured { month, actual, baseline, is_low, in_relief })
 
+    if starts and terms.backdate {
+      for edit earlier in measured[measured.size - terms.months_to_start..] {
+        if model_year_of(tenant.lease, earlier.month) == model_year_of(tenant.lease, month) {
+          earlier.in_relief = true
+        }
+      }
+    }
+  }
+
+  measured
+}
+
+fn model(gates: [Gate], tenant: Kiosk) -> List<Outcome> {
+  var outcomes = List<Outcome>()
+  for measured in model_relief(gates, tenant) {
+    Measured { month, actual, baseline, is_low, in_relief } = measured
     account = tenant.accounts.first_where(each => each.month == month) else continue
     lost = max(baseline - actual, 0)
     full_minimum = (account.minimum else tenant.lease.minimum).units
@@ -430,6 +457,25 @@ test "the generated airports often have each kind of year, true-ups and refunds"
   expect years.count(year => year.refunded > 0) >= 5
 }
 
+test "the generated airports often backdate a month, and often stop at a year end" {
+  var backdated = 0, stopped = 0
+  for seed in 0..100 {
+    var records = any_airport(u64(seed))
+    given = months_of_relief(records)
+    for edit tenant in records.kiosks { tenant.lease.year_ends = none }
+    unstopped = months_of_relief(records)
+    for edit tenant in records.kiosks { tenant.lease.relief.backdate = false }
+    backdated += given - months_of_relief(records)
+    stopped += unstopped - given
+  }
+
+  expect backdated >= 25 and stopped >= 3
+}
+
+fn months_of_relief(records: Airport) -> Int {
+  records.settle().sum(statement => statement.lines.count(line => line.in_relief))
+}
+
 test "once the credits and debts are paid, settling again finds nothing more" (seed: u64) {
   var records = any_airport(seed)
   for number, statement in records.settle() {
@@ -448,12 +494,23 @@ test "once the credits and debts are paid, settling again finds nothing more" (s
   expect records.settle().all(statement => statement.total_credit == 0 and statement.total_due == 0)
 }
 
+// Expects `later` to begin with `lines`. With `backdate`, the exception is a closing run of low
+// months that's still waiting for relief, and whose year hasn't ended.
+fn expect_kept(lease: Lease, lines: [Line], later: [Line]) {
+  for at, line in lines {
+    is_waiting = lease.relief.backdate
+      and lines[at..].all(
+        each => each.is_low and not each.in_relief and lease.year_ends != each.month.month
+      )
+    expect later[at] == line or (is_waiting and later[at].in_relief)
+  }
+}
+
 test "later months never change a month that's already settled" (seed: u64, kept: u8) {
   var records = any_airport(seed)
   all_lines = records.settle()[0].lines
   records.kiosks[0].accounts.truncate(Int(kept) % all_lines.size)
-  lines = records.settle()[0].lines
-  expect lines == all_lines[..lines.size]
+  expect_kept(records.kiosks[0].lease, records.settle()[0].lines, all_lines)
 }
 
 test "with a first month, leaving off earlier accounts changes no line" (seed: u64, left_off: u8) {
@@ -471,7 +528,7 @@ test "later accounts never change a final year, or its lines" (seed: u64, kept: 
   later = records.settle()
   for edit tenant in records.kiosks { tenant.accounts.truncate(Int(kept) % tenant.accounts.size) }
   for number, statement in records.settle() {
-    expect statement.lines == later[number].lines[..statement.lines.size]
+    expect_kept(records.kiosks[number].lease, statement.lines, later[number].lines)
     for at, year in statement.years else [] {
       if year.status == :final { expect later[number].years?.get(at) == year }
     }
@@ -486,7 +543,8 @@ test "later counts never change a final year, or its lines" (seed: u64, kept: u8
   for edit gate in records.gates { gate.passengers.retain((month, _) => month <= last) }
 
   statement = records.settle()[0]
-  expect statement.lines == later.lines.filter(line => line.month <= last)
+  expect statement.lines.size == later.lines.count(line => line.month <= last)
+  expect_kept(records.kiosks[0].lease, statement.lines, later.lines)
   expect (statement.years else []).filter(year => year.status == :final)
     == (later.years else []).filter(year => year.status == :final and year.through <= last)
 }
