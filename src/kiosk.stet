@@ -178,6 +178,8 @@ fn Kiosk.traffic_history(self, gates: [Gate]) -> List<Traffic> {
 
 // Returns the positions of those of `months` that end a lease year.
 fn Lease.year_ends_in(self, months: [YearMonth]) -> Set<Int> {
+  claim every at, month in months { result.has(at) == (@year_ends == month.month) }
+
   var positions = Set<Int>()
   for at, month in months {
     if @year_ends == month.month { positions.add(at) }
@@ -187,8 +189,12 @@ fn Lease.year_ends_in(self, months: [YearMonth]) -> Set<Int> {
 }
 
 fn Lease.months_in_relief(self, history: [Traffic], year_ends: Set<Int>) -> List<Bool> {
+  spec standings = history.map(traffic => @relief.standing(traffic))
+  spec in_force = @relief.months_in_force(standings)
+
   claim result.size == history.size and every at in 0..history.size {
-    relief.follows_terms(@relief, history.map(traffic => @relief.standing(traffic)), result, at)
+    relief.follows_terms(@relief, standings, in_force, at)
+      and result[at] == (in_force[at] or relief.is_backdated(@relief, in_force, year_ends, at))
   }
 
   // A vendor only loses relief once passengers have been seen to come back, for long enough.
@@ -435,13 +441,27 @@ pub proof fn earlier_accounts_change_nothing(kiosk: Kiosk, gates: [Gate], left_o
   }
 }
 
-// A month's line doesn't depend on the accounts that come after it.
-pub proof fn later_accounts_change_no_line(kiosk: Kiosk, gates: [Gate], kept: Size) {
+// Says that the lease backdates, and that these months are all low and none of them ends a lease
+// year, so a later month could still bring them relief.
+pub spec fn may_be_backdated(lease: Lease, lines: [Line]) -> Bool {
+  lease.relief.backdate
+    and every line in lines { line.is_low and lease.year_ends != line.month.month }
+}
+
+// A month's line doesn't depend on the accounts that come after it, unless they backdate relief.
+pub proof fn later_accounts_only_backdate(kiosk: Kiosk, gates: [Gate], kept: Size) {
   require are_distinct(gates.map(gate => gate.name))
   require kept <= kiosk.accounts.size
 
   spec earlier = Kiosk { ..kiosk, accounts: kiosk.accounts[..kept] }
-  claim if kiosk.settle(gates) returns lines { earlier.settle(gates) == lines[..kept] }
+  claim if kiosk.settle(gates) returns lines {
+    earlier.settle(gates) returns before and before.size == kept and every at, line in before {
+      line == lines[at]
+        or (not line.in_relief
+          and lines[at].in_relief
+          and may_be_backdated(kiosk.lease, lines[at..kept]))
+    }
+  }
 
   if kiosk.settle(gates) returns lines and kept > 0 {
     prove earlier.settle(gates) succeeds
@@ -453,18 +473,65 @@ pub proof fn later_accounts_change_no_line(kiosk: Kiosk, gates: [Gate], kept: Si
     prove every at, traffic in start { traffic == history[at] }
 
     spec terms = kiosk.lease.relief
-    relief.later_months_change_nothing(
+    spec standings = history.map(traffic => terms.standing(traffic))
+    spec year_ends = kiosk.lease.year_ends_in(kiosk.lease_months())
+    relief.later_months_only_backdate(
       terms,
-      history.map(traffic => terms.standing(traffic)),
+      standings,
+      year_ends,
       start.size,
+      kiosk.lease.year_ends_in(earlier.lease_months()),
     )
-    prove start.map(traffic => terms.standing(traffic))
-      == history.map(traffic => terms.standing(traffic))[..start.size]
-    prove every at, line in earlier.settle(gates) { line == lines[at] } by {
+    prove start.map(traffic => terms.standing(traffic)) == standings[..start.size]
+    prove every at, line in earlier.settle(gates) {
+      if line.in_relief != lines[at].in_relief {
+        lines[at].in_relief and may_be_backdated(kiosk.lease, lines[at..kept])
+      }
+    } by {
+      spec skipped = history.size - lines.size
+      prove every later in at..kept {
+        if line.in_relief != lines[at].in_relief {
+          lines[later].is_low and kiosk.lease.year_ends != lines[later].month.month
+        }
+      } by {
+        prove standings[skipped + later] == :low and not year_ends.has(skipped + later)
+        prove lines[later].month == kiosk.lease_months()[skipped + later]
+        prove lines[later].traffic == history[skipped + later]
+      }
+    }
+
+    prove every at, line in earlier.settle(gates) {
+      if line.in_relief == lines[at].in_relief { line == lines[at] }
+    } by {
       prove line.traffic == lines[at].traffic
-      prove line.in_relief == lines[at].in_relief
       prove line.settlement.minimum == lines[at].settlement.minimum
       prove line.settlement == lines[at].settlement
     }
+  }
+}
+
+// Against the same lease without `backdate`, no month's rent is higher, or below what's owed on its
+// sales. The only lines that differ are those of low months that gain relief.
+pub proof fn backdating_never_raises_rent(kiosk: Kiosk, gates: [Gate]) {
+  require are_distinct(gates.map(gate => gate.name))
+
+  spec terms = relief.Terms { ..kiosk.lease.relief, backdate: false }
+  spec plain = Kiosk { ..kiosk, lease: Lease { ..kiosk.lease, relief: terms } }
+  claim if kiosk.settle(gates) returns lines {
+    plain.settle(gates) returns plain_lines and every at, line in lines {
+      other = plain_lines[at]
+      other.settlement.percentage_rent <= line.settlement.rent <= other.settlement.rent
+        and (line == other or (line.is_low and line.in_relief and not other.in_relief))
+    }
+  }
+
+  if kiosk.settle(gates) succeeds {
+    prove plain.settle(gates) succeeds
+    prove plain.lease_months() == kiosk.lease_months()
+    prove every at, traffic in plain.traffic_history(gates) {
+      traffic == kiosk.traffic_history(gates)[at]
+    }
+
+    prove plain.traffic_history(gates) == kiosk.traffic_history(gates)
   }
 }

@@ -351,7 +351,7 @@ pub proof fn statuses_follow_the_accounts(tenant: Kiosk, gates: [Gate]) {
   }
 }
 
-// A year that's final stays as it is when later accounts are added.
+// A year that's final, and each of its lines, stays as it is when later accounts are added.
 pub proof fn later_accounts_change_no_final_year(tenant: Kiosk, gates: [Gate], kept: Size) {
   require are_distinct(gates.map(gate => gate.name))
   require kept <= tenant.accounts.size
@@ -362,25 +362,34 @@ pub proof fn later_accounts_change_no_final_year(tenant: Kiosk, gates: [Gate], k
       and earlier.settle(gates) returns earlier_lines
       and settle(earlier, earlier_lines) returns some(earlier_years) {
     every at, year in earlier_years {
-      if year.status == :final { years.get(at) == year }
+      if year.status == :final {
+        years.get(at) == year and every number, line in earlier_lines {
+          if line.month <= year.through { lines.get(number) == line }
+        }
+      }
     }
   }
 
-  kiosk.later_accounts_change_no_line(tenant, gates, kept)
+  kiosk.later_accounts_only_backdate(tenant, gates, kept)
   if tenant.settle(gates) returns lines
       and settle(tenant, lines) returns some(years)
       and earlier.settle(gates) returns earlier_lines
       and settle(earlier, earlier_lines) returns some(earlier_years)
       and tenant.lease.year_ends is some(year_ends) {
-    prove earlier_lines == lines[..kept]
+    prove every at, line in earlier_lines { line.month == lines[at].month }
     prove are_consecutive(lines)
     prove every at, year in earlier_years {
-      if year.status == :final { years.get(at) == year }
+      if year.status == :final {
+        years.get(at) == year and every number, line in earlier_lines {
+          if line.month <= year.through { lines.get(number) == line }
+        }
+      }
     } by {
       spec span = year_spans(year_ends, earlier_lines)[at]
       prove year.through == lines[span.end - 1].month
       prove tenant.lease.last_month != year.through or span.end == lines.size
       prove year_spans(year_ends, lines).get(at) == span
+      prove earlier_lines[..span.end] == lines[..span.end]
     }
   }
 }

@@ -42,17 +42,58 @@ pub fn Terms.months_in_relief(
   standings: [Standing],
   year_ends: Set<Int> = Set(),
 ) -> List<Bool> {
+  spec in_force = @months_in_force(standings)
+
+  claim result.size == standings.size
+  claim every month in 0..standings.size {
+    result[month] == (in_force[month] or is_backdated(self, in_force, year_ends, month))
+  }
+
+  // A month is only backdated if it's a low month of a completed run.
+  claim every month in 0..standings.size {
+    if result[month] and not in_force[month] {
+      standings[month] == :low and any last in month + 1..standings.size {
+        ends_run(standings, last, @months_to_start, :low) and last - month < @months_to_start
+      }
+    }
+  }
+
+  // A vendor still only gains relief in a low month, and its end isn't moved.
+  claim every month in 1..standings.size {
+    if result[month] and not result[month - 1] { standings[month] == :low }
+  }
+
+  claim every month in 1..standings.size {
+    (result[month - 1] and not result[month]) == (in_force[month - 1] and not in_force[month])
+  }
+
   var in_relief = @months_in_force(standings)
   if not @backdate { return in_relief }
 
   // A low month that leads into relief is part of the run that started it.
   for month in reverse 0..standings.size - 1 {
+    invariant in_relief.size == standings.size and every at in 0..standings.size {
+      in_relief[at]
+        == (in_force[at] or (at >= month and is_backdated(self, in_force, year_ends, at)))
+    }
+
     if standings[month] == :low and in_relief[month + 1] and not year_ends.has(month) {
       in_relief[month] = true
     }
   }
 
   in_relief
+}
+
+// Says that the lease backdates, and that `month` is an earlier month of a run that starts relief
+// in the same lease year.
+pub spec fn is_backdated(terms: Terms, in_force: [Bool], year_ends: Set<Int>, month: Int) -> Bool {
+  terms.backdate and month >= 0 and any start in month + 1..in_force.size {
+    in_force[start]
+      and not in_force[start - 1]
+      and start - month < terms.months_to_start
+      and every at in month..start { not year_ends.has(at) }
+  }
 }
 
 // Returns whether each month has relief, before any backdating. A change takes effect in the month
@@ -118,11 +159,35 @@ pub spec fn follows_terms(
       }
 }
 
-// Whether a month has relief doesn't depend on the months after it.
+// Before any backdating, whether a month has relief doesn't depend on the months after it.
 pub proof fn later_months_change_nothing(terms: Terms, standings: [Standing], kept: Size) {
   require kept <= standings.size
 
   claim every month in 0..kept {
-    terms.months_in_relief(standings[..kept])[month] == terms.months_in_relief(standings)[month]
+    terms.months_in_force(standings[..kept])[month] == terms.months_in_force(standings)[month]
   }
+}
+
+// Later months can only backdate relief, into a closing run of low months whose year hasn't ended.
+pub proof fn later_months_only_backdate(
+  terms: Terms,
+  standings: [Standing],
+  year_ends: Set<Int>,
+  kept: Size,
+  kept_year_ends: Set<Int>,
+) {
+  require kept <= standings.size
+  require every month in 0..kept { kept_year_ends.has(month) == year_ends.has(month) }
+
+  spec before = terms.months_in_relief(standings[..kept], kept_year_ends)
+  spec after = terms.months_in_relief(standings, year_ends)
+  claim every month in 0..kept {
+    if before[month] != after[month] {
+      terms.backdate
+        and after[month]
+        and every at in month..kept { standings[at] == :low and not year_ends.has(at) }
+    }
+  }
+
+  later_months_change_nothing(terms, standings, kept)
 }
