@@ -90,6 +90,19 @@ for monthly, statement in zip(statements, json.loads(trued_up, parse_float=Decim
     net = statement["total_credit"] - statement["total_due"]
     assert net == monthly["total_credit"] + gain - 500, statement["kiosk"]
 
+# Backdating adds January and February 2030, but not January if that ends a lease year.
+for year_ends, gained in [(None, ["2030-01", "2030-02"]), (1, ["2030-02"])]:
+    backdating = {**airport, "kiosks": [kiosk(number) for number in range(KIOSKS)]}
+    for each in backdating["kiosks"]:
+        each["lease"]["relief"]["backdate"] = True
+        each["lease"]["year_ends"] = year_ends
+    output = subprocess.check_output(command[:1] + ["--json"], input=json.dumps(backdating).encode())
+    for plain, statement in zip(statements, json.loads(output, parse_float=Decimal), strict=True):
+        pairs = zip(plain["months"], statement["months"], strict=True)
+        changed = [(after["month"], after["credit"]) for before, after in pairs if after != before]
+        expected = [(month, 8000) for month in gained] if plain["total_credit"] else []
+        assert changed == expected, statement["kiosk"]
+
 # With accounts from the middle of the closure, every kiosk's months are as they were.
 for each in airport["kiosks"]:
     each["accounts"] = each["accounts"][-12:]

@@ -54,6 +54,13 @@ fn main() {
     Console.print("{year.status} through {year.through}, credit {year.credit}")
   }
 
+  june = YearMonth { year: 2026, month: 6 }
+  records.gates[0].passengers[june] = 100
+  records.kiosks[0].accounts = [may, june].map(month => Account { month, sales: 0, paid: 1_000 })
+  records.kiosks[0].lease.year_ends = none
+  records.kiosks[0].lease.relief = ReliefTerms { ..relief, months_to_start: 2, backdate: true }
+  Console.print("backdated credit {records.settle()[0].lines[0].settlement.credit}")
+
   records.gates[0].passengers.clear()
   _ = records.settle() catch e {
     if e is :bad_traffic(_, :no_count(name, month)) { Console.print("{name} lacks {month}") }
@@ -65,6 +72,7 @@ stet run caller.stet > out
 diff - out <<'END'
 lost 60, credit 600.00
 final through 2026-05, credit 350.00
+backdated credit 600.00
 A1 lacks 2026-05
 END
 
