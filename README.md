@@ -68,6 +68,41 @@ above the rent, and its due is what was paid short. Nothing carries from one yea
 rent is than its months' rents, and its `relief`, which is how much higher its rent would be with the
 full minimum.
 
+## Backdating
+Many leases make the vendor wait for a run of low months, and then grant relief from the first of
+them. For those, add `backdate`:
+
+    "relief": {"threshold": 75, "months_to_start": 3, "months_to_stop": 2, "backdate": true}
+
+`tmp/main examples/backdated.json` prints
+
+    Pier A
+    month    traffic  baseline    lost  low  relief    minimum   of sales       rent       paid     credit   due
+    2026-01   80,000    80,000       0   no      no  10,000.00   8,640.00  10,000.00  10,000.00       0.00  0.00
+    2026-02   78,000    78,000       0   no      no  10,000.00   8,424.00  10,000.00  10,000.00       0.00  0.00
+    2026-03   28,500    95,000  66,500  yes     yes   3,000.00   3,078.00   3,078.00  10,000.00   6,922.00  0.00
+    2026-04   30,000   100,000  70,000  yes     yes   3,000.00   3,240.00   3,240.00  10,000.00   6,760.00  0.00
+    2026-05   31,500   105,000  73,500  yes     yes   3,000.00   3,402.00   3,402.00  10,000.00   6,598.00  0.00
+    2026-06   35,400   118,000  82,600  yes     yes   3,000.00   3,823.20   3,823.20  10,000.00   6,176.80  0.00
+    2026-07  125,000   125,000       0   no     yes  10,000.00  13,500.00  13,500.00  13,500.00       0.00  0.00
+    2026-08  122,000   122,000       0   no      no  10,000.00  13,176.00  13,176.00  13,176.00       0.00  0.00
+    2026-09   98,000    98,000       0   no      no  10,000.00  10,584.00  10,584.00  10,584.00       0.00  0.00
+    2026-10  100,000   100,000       0   no      no  10,000.00  10,800.00  10,800.00  10,800.00       0.00  0.00
+    2026-11   92,000    92,000       0   no      no  10,000.00   9,936.00  10,000.00  10,000.00       0.00  0.00
+    2026-12   97,000    97,000       0   no      no  10,000.00  10,476.00  10,476.00  10,476.00       0.00  0.00
+    total                                                                                        26,456.80  0.00
+
+May completes the run, so March and April get relief too, each priced from its own figures. Without
+`backdate` the credit is 12,774.80. Relief stops in August either way.
+
+Each closure is backdated. A run that's broken gives nothing, and nor does one that's still too short
+at the kiosk's last account, whatever later counts the gates have. So a statement through April shows
+no relief, and March and April change once May has an account.
+
+**Relief isn't backdated across the end of a lease year,** because later accounts never change a final
+year. If this lease's years ended in March, then April would be backdated and March wouldn't, though
+it would still count toward the run. That's so even if the earlier year is partial.
+
 ## The records
 [examples/pier-closure.json](examples/pier-closure.json) shows the layout. Months are written as
 `"2026-03"`, and money and percentages have up to two decimal places.
@@ -84,6 +119,7 @@ full minimum.
 | `lease.minimum`, `lease.percent_of_sales` | The monthly minimum, and the airport's share of sales. |
 | `lease.baseline` | The traffic that the lease assumed: `{"agreed": 50000}` each month, or `{"year_starting": "2025-01"}` for the kiosk's own traffic in the same calendar month of that year. |
 | `lease.relief` | A month is low if its traffic is below `threshold` percent of the baseline. Relief starts with `months_to_start` low months in a row, and stops with `months_to_stop` in a row at or above it. A month whose baseline is 0 is neither: it breaks both kinds of run, leaves relief on or off as it was, and keeps its full minimum. |
+| `lease.relief.backdate` | Optional. `true`, or `false` if it's left out. With `true`, the earlier months of a run that starts relief get it too, as "Backdating" says. |
 | `lease.first_month` | Optional. The month that runs are counted from. **Without it, the lease begins with its first account,** so accounts that begin during a closure get relief late. It can't be after the first account, and must be after the baseline year. Months before the first account get no line. It's ignored if there are no accounts. |
 | `lease.last_month` | Optional. The lease's last month. An account after it is refused. It ends the last lease year, which may be short. |
 | `lease.year_ends` | Optional. The calendar month, 1 to 12, that ends each lease year. It needs `first_month`, which begins the first year, so that year may be short. Without it, each month stands alone. |
@@ -141,9 +177,13 @@ statements if and only if all of these hold:
 **What the statements say.** For every set that `Airport.settle` returns:
 - A kiosk's traffic counts each route that passes it once, and is never more than the gates' total.
   A detour replaces a gate's routes in just the months from its first through its last.
-- Relief starts and stops in just the months that complete the lease's runs of consecutive months,
-  counted from its first month. Each month of a run that stops it has a baseline above 0, and traffic
-  at or above the threshold.
+- Before any backdating, relief starts and stops in just the months that complete the lease's runs of
+  consecutive months, counted from its first month. Each month of a run that stops it has a baseline
+  above 0, and traffic at or above the threshold.
+- `backdate` adds just the earlier months of each run that starts relief, back as far as the start of
+  the lease year. Each is a low month of a completed run. The end of relief doesn't move.
+- Backdating never raises a month's rent, or takes it below the percentage of sales. It changes no
+  line but those of the months that gain relief.
 - With the same `first_month`, leaving off a kiosk's earlier accounts never changes a later line.
 - A month's rent is never below the percentage of sales, rounded to the nearest cent.
 - The minimum falls only in a month of relief, and by the share of traffic that was lost. Relief
@@ -153,8 +193,10 @@ statements if and only if all of these hold:
   year's status and amounts are as "Lease years" says.
 - A year's rent is never below its percentage rent, and never above the sum of its months' rents. Its
   refund and its credit together are never more than was paid for it.
-- With the same lease and gates, adding later accounts never changes a line or a final year. That
-  adding later months' counts doesn't either is only tested.
+- With the same lease and gates, adding later accounts never changes a final year or its lines. Nor
+  does it change any other line, except that with `backdate` a closing run of low months may gain
+  relief, if their year hasn't ended. That the same holds when later months' counts are added too is
+  only tested.
 - The totals are the sums of the years if the lease has them, and otherwise of the months.
 
 **What the command does with them.**
@@ -175,8 +217,9 @@ little. They don't show that reading or printing never panics.
 proved to refuse just the detours that share a month. Decoding fails if a check does, but building
 such a record in code panics, so test outside values first, as with `Routes.of` and `Money.of`.
 
-**Only tested:** reading the JSON, including the refusal of missing and unknown fields; which problem
-a refusal names, such as the earliest month with a wrong total, and its wording; exit code 2; the
-help's wording; the speed; use from another project; the tables; and the spelling of the JSON's field
-names and numbers. Every figure is also compared with a slow model that follows each passenger, in
-the library's result, the tables and the JSON.
+**Only tested:** reading the JSON, including the refusal of missing and unknown fields, and of a
+`backdate` that isn't `true` or `false`; which problem a refusal names, such as the earliest month
+with a wrong total, and its wording; exit code 2; the help's wording; the speed; use from another
+project; the tables; and the spelling of the JSON's field names and numbers. Every figure is also
+compared with a slow model that follows each passenger, in the library's result, the tables and the
+JSON.
