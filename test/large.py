@@ -96,7 +96,8 @@ for year_ends, gained in [(None, ["2030-01", "2030-02"]), (1, ["2030-02"])]:
     for each in backdating["kiosks"]:
         each["lease"]["relief"]["backdate"] = True
         each["lease"]["year_ends"] = year_ends
-    output = subprocess.check_output(command[:1] + ["--json"], input=json.dumps(backdating).encode())
+    records = json.dumps(backdating).encode()
+    output = subprocess.check_output(command[:1] + ["--json"], input=records)
     for plain, statement in zip(statements, json.loads(output, parse_float=Decimal), strict=True):
         pairs = zip(plain["months"], statement["months"], strict=True)
         changed = [(after["month"], after["credit"]) for before, after in pairs if after != before]
