@@ -177,26 +177,28 @@ statements if and only if all of these hold:
 **What the statements say.** For every set that `Airport.settle` returns:
 - A kiosk's traffic counts each route that passes it once, and is never more than the gates' total.
   A detour replaces a gate's routes in just the months from its first through its last.
-- Before any backdating, relief starts and stops in just the months that complete the lease's runs of
-  consecutive months, counted from its first month. Each month of a run that stops it has a baseline
-  above 0, and traffic at or above the threshold.
-- `backdate` adds just the earlier months of each run that starts relief, back as far as the start of
-  the lease year. Each is a low month of a completed run. The end of relief doesn't move.
+- Apart from backdating, relief starts just when there have been `months_to_start` low months in a
+  row, counted from the lease's first month. It stops just when `months_to_stop` in a row have had a
+  baseline above 0, and traffic at or above the threshold.
+- `backdate` gives relief to the earlier months of each run that starts it, and to no others. Each is
+  a low month of a completed run. If a lease year ends during the run, only the months after that
+  are backdated. The end of relief doesn't move.
 - Backdating never raises a month's rent, or takes it below the percentage of sales. It changes no
   line but those of the months that gain relief.
-- With the same `first_month`, leaving off a kiosk's earlier accounts never changes a later line.
+- With the same `first_month`, leaving off a kiosk's earlier accounts never changes a later month's
+  line. It can still change the credit, since a year that loses its first month isn't trued up.
 - A month's rent is never below the percentage of sales, rounded to the nearest cent.
 - The minimum falls only in a month of relief, and by the share of traffic that was lost. Relief
   never raises the rent.
 - A month's credit is exactly what was paid above its rent, and never more than was paid.
-- With `year_ends`, each line is in exactly one year, and the years are split at just that month. Each
-  year's status and amounts are as "Lease years" says.
+- With `year_ends`, each line is in exactly one year, and a new year begins just after that month.
+  Each year's status and amounts are as "Lease years" says.
 - A year's rent is never below its percentage rent, and never above the sum of its months' rents. Its
   refund and its credit together are never more than was paid for it.
-- With the same lease and gates, adding later accounts never changes a final year or its lines. Nor
-  does it change any other line, except that with `backdate` a closing run of low months may gain
-  relief, if their year hasn't ended. That the same holds when later months' counts are added too is
-  only tested.
+- Adding later accounts never changes a final year or its lines. It changes no other line either,
+  except that with `backdate`, the low months at the end of a statement may gain relief, if their
+  lease year hasn't ended. This is proved when the lease and the gates' counts stay the same. Adding
+  the new months' counts along with their accounts is only tested.
 - The totals are the sums of the years if the lease has them, and otherwise of the months.
 
 **What the command does with them.**
@@ -207,19 +209,27 @@ statements if and only if all of these hold:
 - Once its options are accepted, it exits with 0 just when the statements were written. If writing
   them fails, it exits with 3.
 - The JSON reads back as the statements, with every kiosk, month, year and figure in its place.
+  That the tables show the right figures is only tested.
 
 **Where the proofs stop.** They take the records as true. A gate that's left out of a month with no
-total, a wrong count, or one listed place written for another can still give too much relief or too
-little. They don't show that reading or printing never panics.
+total, a wrong count, a passenger who's counted at two gates, or one listed place written for another
+can still give too much relief or too little. They don't show that reading or printing never panics.
 
 **Checked at run time,** as a record is read or built: the ranges of numbers, that shares add up to
 100, that a detour doesn't end before it begins, and that detours don't overlap. That last check is
 proved to refuse just the detours that share a month. Decoding fails if a check does, but building
 such a record in code panics, so test outside values first, as with `Routes.of` and `Money.of`.
+Decode with `json.decode_strict`, as the command does. Plain `json.decode` skips a misspelled field,
+so a detour or `backdate` could be lost with no warning.
 
-**Only tested:** reading the JSON, including the refusal of missing and unknown fields, and of a
-`backdate` that isn't `true` or `false`; which problem a refusal names, such as the earliest month
-with a wrong total, and its wording; exit code 2; the help's wording; the speed; use from another
-project; the tables; and the spelling of the JSON's field names and numbers. Every figure is also
-compared with a slow model that follows each passenger, in the library's result, the tables and the
-JSON.
+**Only tested:**
+- That the command reads the file that was named, and exits with 2 for a wrong option or a file that
+  it can't read.
+- Reading the JSON. That includes refusing a missing or unknown field, or a `backdate` that isn't
+  `true` or `false`.
+- Which problem a refusal names, such as the earliest month with a wrong total.
+- The wording of refusals and the help, and the spelling of the JSON's field names and numbers.
+- The speed, and use from another project.
+
+Tests also compare every figure with a slow model that follows each passenger, in the library's
+result, the tables and the JSON.
