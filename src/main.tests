@@ -719,3 +719,57 @@ test "a backdate of false changes nothing, and one that isn't a Bool is refused"
     }
   })
 }
+
+// Returns the backdated example with just the accounts from month `first` through `last` of 2026.
+fn backdated_months(first: Int, last: Int) -> Text {
+  accounts = json.parse(backdated_example).at("kiosks").item(0).at("accounts").tree()
+  kept = List.filled_by(last - first + 1, at => accounts.root().item(first - 1 + at).json())
+  edited(backdated_example, "kiosks.0.accounts", "[{kept.join(",")}]")
+}
+
+test "a run can't be completed while a month that it backdates has no account" with scenarios {
+  first = each(4, 5)
+  with_tool(() => {
+    expect run_command("", input: backdated_months(first, 12)) == CommandResult {
+      exit_code: 1,
+      stderr: "kiosk-relief: kiosk Pier A: relief is backdated to 2026-03, so that month needs an account\n",
+    }
+  })
+}
+
+test "accounts may begin after a run, in one that's too short, or with a year" with scenarios {
+  tenants = [
+    ("After the run", backdated_months(6, 6)),
+    ("Before it is complete", backdated_months(4, 4)),
+    ("From a year's start", with_years(backdated_months(4, 6), 3)),
+  ].map(
+    ((name, records)) => edited(
+      json.parse(records).at("kiosks").item(0).json(),
+      "name",
+      json.quote(name),
+    )
+  )
+  expected = """
+    After the run
+    month    traffic  baseline    lost  low  relief   minimum  of sales      rent       paid    credit   due
+    2026-06   35,400   118,000  82,600  yes     yes  3,000.00  3,823.20  3,823.20  10,000.00  6,176.80  0.00
+    total                                                                                     6,176.80  0.00
+
+    Before it is complete
+    month    traffic  baseline    lost  low  relief    minimum  of sales       rent       paid  credit   due
+    2026-04   30,000   100,000  70,000  yes      no  10,000.00  3,240.00  10,000.00  10,000.00    0.00  0.00
+    total                                                                                         0.00  0.00
+
+    From a year's start
+    month    traffic  baseline    lost  low  relief   minimum   of sales       rent       paid     credit   due
+    2026-04   30,000   100,000  70,000  yes     yes  3,000.00   3,240.00   3,240.00  10,000.00   6,760.00  0.00
+    2026-05   31,500   105,000  73,500  yes     yes  3,000.00   3,402.00   3,402.00  10,000.00   6,598.00  0.00
+    2026-06   35,400   118,000  82,600  yes     yes  3,000.00   3,823.20   3,823.20  10,000.00   6,176.80  0.00
+    open                                             9,000.00  10,465.20  10,465.20  30,000.00  19,534.80  0.00
+    total                                                                                       19,534.80  0.00
+    """
+  with_tool(() => {
+    expect run_command("", input: edited(backdated_example, "kiosks", "[{tenants.join(",")}]"))
+      == CommandResult { stdout: "{expected}\n" }
+  })
+}
