@@ -363,6 +363,22 @@ internal fn Kiosk.settle(self, gates: [Gate]) -> List<Line> {
     }
   }
 
+  // If one of the lines completes a run, the vendor gets a line for every month that it backdates.
+  claim if succeeds and @lease.relief.backdate {
+    terms = @lease.relief
+    months = @lease_months()
+    in_force = terms.months_in_force(@traffic_history(gates).map(each => terms.standing(each)))
+    every last in 1..months.size {
+      if in_force[last] and not in_force[last - 1] and months[last] >= @accounts[0].month {
+        every month in max(last + 1 - terms.months_to_start, 0)..last {
+          if every at in month..last { @lease.year_ends != months[at].month } {
+            result.any(line => line.month == months[month] and line.in_relief)
+          }
+        }
+      }
+    }
+  }
+
   claim if succeeds {
     every at in 1..result.size { result[at - 1].month.months_until(result[at].month) == 1 }
   }
