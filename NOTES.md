@@ -1,13 +1,5 @@
 # Notes
 
-## Open questions
-- **Should backdating reach into a lease year that has ended?** The ticket for `backdate` gives relief
-  to all of a run's earlier months, but rule 9 says that later accounts never change a final year.
-  They clash when a run crosses a year end, and rule 9 is kept. With years that end in December and a
-  run of November, December and January, relief begins in January, and the vendor gets nothing for
-  November or December. If such leases do owe those months, either rule 9 has to give way, or the
-  next year needs a way to carry the credit.
-
 ## Rules that must always hold
 1. A passenger counts at most once for each kiosk, however often their walk passes it.
 2. Relief starts only after the lease's number of low months in a row, and stops only after its
@@ -22,11 +14,12 @@
    out altogether can only be caught by a total, or by a kiosk that's then on no route.
 7. No statement comes from gates whose counts disagree with a total that the records give.
 8. With the same `first_month`, leaving off a kiosk's earlier accounts never changes a later month's
-   line. Leaving off only part of a refunded year is refused.
+   line. It's refused only if it splits a refunded year, or would break rule 13.
 9. Adding later accounts never changes a final year, or any of its months' lines.
 10. A year's rent is never below its percentage rent, and never above the sum of its months' rents.
 11. A month is only backdated if it's a low month of a completed run.
 12. Backdating never raises a month's rent, and never takes it below the percentage owed on sales.
+13. A statement that completes a run has a line for every month that the run backdates.
 
 ## Other rules
 - If a lease needs three low months, the third is the first with relief. With `backdate`, the first

@@ -99,6 +99,10 @@ Each closure is backdated. A run that's broken gives nothing, and nor does one t
 at the kiosk's last account, whatever later counts the gates have. So a statement through April shows
 no relief, and March and April change once May has an account.
 
+**The months that a run backdates need accounts** in the statement that completes it, or their credit
+would be lost. Here, accounts that include May but begin in April or May are refused, and the message
+names March. They may begin after the run is complete, or at the start of a lease year.
+
 **Relief isn't backdated across the end of a lease year,** because later accounts never change a final
 year. If this lease's years ended in March, then April would be backdated and March wouldn't, though
 it would still count toward the run. That's so even if the earlier year is partial.
@@ -167,6 +171,7 @@ statements if and only if all of these hold:
   the kiosk's baseline year or its lease's months.
 - Each kiosk's accounts are for consecutive months. If it has any, its lease begins no later than the
   first of them, and after its baseline year if it has one. None is after its `last_month`.
+- If a month with an account completes a run, each month that the run backdates has an account.
 - A lease with `year_ends` has a `first_month`. A `refunded` above 0 is on the last account of a final
   year, and is no more than that year's payments.
 - Every gate has a count for each month from a lease's first through its last account, and for the
@@ -183,6 +188,7 @@ statements if and only if all of these hold:
 - `backdate` gives relief to the earlier months of each run that starts it, and to no others. Each is
   a low month of a completed run. If a lease year ends during the run, only the months after that
   are backdated. The end of relief doesn't move.
+- A statement that completes a run has a line, with relief, for every month that the run backdates.
 - Backdating never raises a month's rent, or takes it below the percentage of sales. It changes no
   line but those of the months that gain relief.
 - With the same `first_month`, leaving off a kiosk's earlier accounts never changes a later month's
@@ -228,6 +234,8 @@ so a detour or `backdate` could be lost with no warning.
 - Reading the JSON. That includes refusing a missing or unknown field, or a `backdate` that isn't
   `true` or `false`.
 - Which problem a refusal names, such as the earliest month with a wrong total.
+- That leaving off earlier accounts is refused only if it splits a refunded year, or leaves out a
+  month that the rest backdate.
 - The wording of refusals and the help, and the spelling of the JSON's field names and numbers.
 - The speed, and use from another project.
 

@@ -56,6 +56,7 @@ pub type Problem =
   | first_month_too_late(first_month: YearMonth, first_account: YearMonth)
   | after_last_month(last_month: YearMonth, last_account: YearMonth)
   | years_without_first_month
+  | backdated_without_account(month: YearMonth)
   | misplaced_refund(month: YearMonth)
   | refund_too_large(month: YearMonth, refunded: Money, paid: Money)
 
@@ -71,6 +72,8 @@ Problem is Shown {
       :after_last_month(last_month, last_account) =>
         "its last_month, {last_month}, is before its last account, which is for {last_account}"
       :years_without_first_month => "its lease has year_ends, so it needs a first_month"
+      :backdated_without_account(month) =>
+        "relief is backdated to {month}, so that month needs an account"
       :misplaced_refund(month) =>
         "refunded can only be on the last account of a final year, and {month} isn't one"
       :refund_too_large(month, refunded, paid) =>
@@ -295,8 +298,22 @@ fn Lease.line_for(self, account: Account, traffic: Traffic, is_low: Bool, in_rel
   Line { month: account.month, sales: account.sales, traffic, is_low, in_relief, settlement }
 }
 
+// Says that a month with an account completes a run, which backdates the month before the first
+// account.
+pub spec fn omits_backdated_month(kiosk: Kiosk, gates: [Gate]) -> Bool {
+  terms = kiosk.lease.relief
+  kiosk.traffic_history(gates) returns history
+    and relief.is_backdated(
+      terms,
+      terms.months_in_force(history.map(traffic => terms.standing(traffic))),
+      kiosk.lease.year_ends_in(kiosk.lease_months()),
+      history.size - kiosk.accounts.size - 1,
+    )
+}
+
 // Says that the kiosk's accounts are for consecutive months of its lease, that every month of the
-// lease can be measured, and that a lease with years says when it begins.
+// lease can be measured, that a lease with years says when it begins, and that no month which the
+// accounts backdate is left out.
 pub spec fn has_sound_accounts(kiosk: Kiosk, gates: [Gate]) -> Bool {
   accounts = kiosk.accounts
   (kiosk.lease.year_ends is none or kiosk.lease.first_month is not none)
@@ -310,6 +327,7 @@ pub spec fn has_sound_accounts(kiosk: Kiosk, gates: [Gate]) -> Bool {
     and every at in 1..accounts.size {
       accounts[at - 1].month.months_until(accounts[at].month) == 1
     }
+    and not omits_backdated_month(kiosk, gates)
 }
 
 // Checks that the accounts are for consecutive months, and are neither before the lease nor after
@@ -409,7 +427,7 @@ internal fn Kiosk.settle(self, gates: [Gate]) -> List<Line> {
 
   @check_order()
 
-  spec months = @lease_months()
+  months = @lease_months()
   prove every at, account in @accounts { @accounts[0].month.months_until(account.month) == at }
   prove months.size >= @accounts.size
   prove every at, account in @accounts {
@@ -417,8 +435,16 @@ internal fn Kiosk.settle(self, gates: [Gate]) -> List<Line> {
   }
 
   traffic = @traffic_history(gates)
-  in_relief = @lease.months_in_relief(traffic, @lease.year_ends_in(@lease_months()))
+  year_ends = @lease.year_ends_in(months)
   months_before = traffic.size - @accounts.size
+
+  // With no line, the month's credit would never reach the vendor.
+  standings = traffic.map(each => @lease.relief.standing(each))
+  if @lease.relief.first_backdated_before(standings, year_ends, months_before) is some(month) {
+    fail Problem.backdated_without_account(months[month])
+  }
+
+  in_relief = @lease.months_in_relief(traffic, year_ends)
   List.filled_by(@accounts.size, at => {
     month = months_before + at
     @lease.line_for(
@@ -431,15 +457,19 @@ internal fn Kiosk.settle(self, gates: [Gate]) -> List<Line> {
 }
 
 // If the lease gives its first month, a kiosk's later accounts can be settled without the earlier
-// ones, and get the same lines.
+// ones, and get the same lines. They're refused only if they backdate a month that was left off.
 pub proof fn earlier_accounts_change_nothing(kiosk: Kiosk, gates: [Gate], left_off: Size) {
   require are_distinct(gates.map(gate => gate.name))
   require kiosk.lease.first_month is not none and left_off <= kiosk.accounts.size
 
   spec later = Kiosk { ..kiosk, accounts: kiosk.accounts[left_off..] }
-  claim if kiosk.settle(gates) returns lines { later.settle(gates) == lines[left_off..] }
+  claim if kiosk.settle(gates) returns lines and not omits_backdated_month(later, gates) {
+    later.settle(gates) == lines[left_off..]
+  }
 
-  if kiosk.settle(gates) returns lines and left_off < kiosk.accounts.size {
+  if kiosk.settle(gates) returns lines
+      and left_off < kiosk.accounts.size
+      and not omits_backdated_month(later, gates) {
     prove later.settle(gates) succeeds
     prove later.lease_months() == kiosk.lease_months()
     prove every at, traffic in later.traffic_history(gates) {
@@ -464,6 +494,44 @@ pub spec fn may_be_backdated(lease: Lease, lines: [Line]) -> Bool {
     and every line in lines { line.is_low and lease.year_ends != line.month.month }
 }
 
+// Accounts that are accepted still are without the later ones, which can only complete more runs.
+proof fn first_accounts_are_accepted(kiosk: Kiosk, gates: [Gate], kept: Size) {
+  require are_distinct(gates.map(gate => gate.name))
+  require 0 < kept <= kiosk.accounts.size and kiosk.settle(gates) succeeds
+
+  spec earlier = Kiosk { ..kiosk, accounts: kiosk.accounts[..kept] }
+  claim earlier.settle(gates) succeeds
+
+  prove every at, account in kiosk.accounts {
+    kiosk.accounts[0].month.months_until(account.month) == at
+  }
+
+  prove every month: YearMonth {
+    if is_lease_month(earlier, month) { is_lease_month(kiosk, month) }
+  }
+
+  prove earlier.traffic_history(gates) succeeds and kiosk.traffic_history(gates) succeeds
+  spec history = kiosk.traffic_history(gates)
+  spec start = earlier.traffic_history(gates)
+  prove start.size == history.size - kiosk.accounts.size + kept
+  prove every at, month in earlier.lease_months() { month == kiosk.lease_months()[at] }
+  prove every at, traffic in start { traffic == history[at] }
+
+  spec terms = kiosk.lease.relief
+  spec standings = history.map(traffic => terms.standing(traffic))
+  prove start.map(traffic => terms.standing(traffic)) == standings[..start.size]
+  relief.later_months_undo_no_backdating(
+    terms,
+    standings,
+    kiosk.lease.year_ends_in(kiosk.lease_months()),
+    start.size,
+    kiosk.lease.year_ends_in(earlier.lease_months()),
+    start.size - kept - 1,
+  )
+  prove not omits_backdated_month(kiosk, gates)
+  prove not omits_backdated_month(earlier, gates)
+}
+
 // A month's line doesn't depend on the accounts that come after it, unless they backdate relief.
 pub proof fn later_accounts_only_backdate(kiosk: Kiosk, gates: [Gate], kept: Size) {
   require are_distinct(gates.map(gate => gate.name))
@@ -480,6 +548,7 @@ pub proof fn later_accounts_only_backdate(kiosk: Kiosk, gates: [Gate], kept: Siz
   }
 
   if kiosk.settle(gates) returns lines and kept > 0 {
+    first_accounts_are_accepted(kiosk, gates, kept)
     prove earlier.settle(gates) succeeds
     prove earlier.traffic_history(gates) succeeds and kiosk.traffic_history(gates) succeeds
     spec history = kiosk.traffic_history(gates)

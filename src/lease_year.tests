@@ -132,6 +132,19 @@ test "a partial year isn't backdated into either, so its lines are those of the 
     == closed_over_year_end(2, 6).settle()[0].lines[first - 2..]
 }
 
+test "accounts can't begin inside a run that they complete, except at the start of a year" {
+  expect closed_over_year_end(6, 6).settle() fails :bad_accounts(
+    "Coffee",
+    :backdated_without_account(named),
+  ) and named == month(5)
+
+  // The run isn't complete until June has an account, and from July on it's in the past.
+  var airport = closed_over_year_end(4, 5)
+  airport.kiosks[0].lease.year_ends = none
+  expect months_with_relief(airport).is_empty()
+  expect months_with_relief(closed_over_year_end(7, 7)) == [7]
+}
+
 test "a run that no year end splits is backdated in full" {
   var airport = closed_over_year_end(2, 6)
   airport.kiosks[0].lease.year_ends = each(none, 2, 6, 12)

@@ -665,21 +665,24 @@ test "each closure is backdated, for just the lease that says so" with scenarios
   })
 }
 
-test "--json shows a backdated month, in a run that began before the accounts" with scenarios {
-  accounts = `[{"month": "2026-02", "sales": 25000, "paid": 3000, "minimum": 9500.01},`
+test "--json shows backdated months, once each of them has an account" with scenarios {
+  accounts = `[{"month": "2026-01", "sales": 25000, "paid": 9000},`
+    + `{"month": "2026-02", "sales": 25000, "paid": 3000, "minimum": 9500.01},`
     + `{"month": "2026-03", "sales": 10000, "paid": 9000}]`
   var records = backdating(months_to_start: 3, counts: [20_000, 20_000, 10_000], sales: [])
   records = edited(records, "kiosks.0.lease.first_month", `"2026-01"`)
   records = edited(records, "kiosks.0.accounts", accounts)
   figures = """
     month     traffic baseline lost  is_low in_relief sales    full_minimum minimum percentage_rent rent    relief  paid    credit  due
+    "2026-01" 20000   50000    30000 true   true      25000.00 9000.00      3600.00 3000.00         3600.00 5400.00 9000.00 5400.00 0.00
     "2026-02" 20000   50000    30000 true   true      25000.00 9500.01      3800.00 3000.00         3800.00 5700.01 3000.00 0.00    800.00
     "2026-03" 10000   50000    40000 true   true      10000.00 9000.00      1800.00 1200.00         1800.00 7200.00 9000.00 7200.00 0.00
     """
   expected = `[{"kiosk":"Pier A Coffee","months":`
     + json_of(figures)
-    + `,"total_credit":7200.00,"total_due":800.00}]`
+    + `,"total_credit":12600.00,"total_due":800.00}]`
   with_tool(() => {
+    expect_refusal(edited(records, "kiosks.0.accounts.0", none), "backdated to 2026-01")
     expect run_command("--json", input: records)
       == CommandResult { stdout: "{json.pretty(expected)}\n" }
   })

@@ -44,7 +44,16 @@ fn any_gate(edit rng: Rng, name: Str) -> Gate {
   Gate { name, routes: any_routes(edit rng), detours: [detour], passengers }
 }
 
-fn any_kiosk(edit rng: Rng, name: Str) -> Kiosk {
+fn any_account(edit rng: Rng, month: YearMonth) -> Account {
+  Account {
+    month,
+    sales: Amount.units(rng.below(6_000)),
+    paid: Amount.units(rng.below(1_200)),
+    minimum: if rng.below(6) == 0 { some(Amount.units(rng.below(1_000))) } else { none },
+  }
+}
+
+fn any_kiosk(edit rng: Rng, name: Str, gates: [Gate]) -> Kiosk {
   lease_start = if rng.below(2) == 0 { 12 } else { 12 + rng.below(6) }
   has_first_month = rng.below(2) == 0
   has_years = has_first_month and rng.below(4) > 0
@@ -68,15 +77,17 @@ fn any_kiosk(edit rng: Rng, name: Str) -> Kiosk {
     year_ends: if has_years { some(1 + rng.below(12)) } else { none },
   }
 
-  accounts = months[first_account..].map(month => Account {
-    month,
-    sales: Amount.units(rng.below(6_000)),
-    paid: Amount.units(rng.below(1_200)),
-    minimum: if rng.below(6) == 0 { some(Amount.units(rng.below(1_000))) } else { none },
-  })
-
+  accounts = months[first_account..].map(month => any_account(edit rng, month))
   frontage = List.filled_by(1 + rng.below(3), _ => places[rng.below(places.size)])
-  Kiosk { name, frontage, lease, accounts }
+  var tenant = Kiosk { name, frontage, lease, accounts }
+
+  // Accounts that begin late are refused unless they go back to any month that they backdate.
+  if model_missing_month(gates, tenant) is some(first) {
+    missing = months[..first_account].filter(month => month >= first)
+    tenant.accounts = missing.map(month => any_account(edit rng, month)) + tenant.accounts
+  }
+
+  tenant
 }
 
 fn any_airport(seed: u64) -> Airport {
@@ -90,7 +101,8 @@ fn any_airport(seed: u64) -> Airport {
   }
 
   gates = ["A", "B", "C"].map(name => any_gate(edit rng, name)) + [closed]
-  Airport { places, gates, kiosks: ["Coffee", "News"].map(name => any_kiosk(edit rng, name)) }
+  kiosks = ["Coffee", "News"].map(name => any_kiosk(edit rng, name, gates))
+  Airport { places, gates, kiosks }
 }
 
 // Returns the same airport, with a refund of up to all that was paid for some of its final years.
@@ -151,7 +163,14 @@ data Outcome {
   due: Int,
 }
 
-data Measured { month: YearMonth, actual: Int, baseline: Int, is_low: Bool, in_relief: Bool }
+data Measured {
+  month: YearMonth,
+  actual: Int,
+  baseline: Int,
+  is_low: Bool,
+  in_relief: Bool,
+  backdated_by: YearMonth? = none,  // the month that completed its run
+}
 
 // Numbers the lease years by the calendar year that they end in. A lease with none is all one.
 fn model_year_of(lease: Lease, month: YearMonth) -> Int {
@@ -182,6 +201,7 @@ fn model_relief(gates: [Gate], tenant: Kiosk) -> List<Measured> {
       for edit earlier in measured[measured.size - terms.months_to_start..] {
         if model_year_of(tenant.lease, earlier.month) == model_year_of(tenant.lease, month) {
           earlier.in_relief = true
+          earlier.backdated_by = month
         }
       }
     }
@@ -190,10 +210,19 @@ fn model_relief(gates: [Gate], tenant: Kiosk) -> List<Measured> {
   measured
 }
 
+// Returns the earliest month that has no account, and is backdated by a month that has one.
+fn model_missing_month(gates: [Gate], tenant: Kiosk) -> YearMonth? {
+  accounted = tenant.accounts.map(account => account.month)
+  model_relief(gates, tenant)
+    .first_where(
+      each => not accounted.has(each.month) and each.backdated_by is some(by) and accounted.has(by)
+    )?.month
+}
+
 fn model(gates: [Gate], tenant: Kiosk) -> List<Outcome> {
   var outcomes = List<Outcome>()
   for measured in model_relief(gates, tenant) {
-    Measured { month, actual, baseline, is_low, in_relief } = measured
+    Measured { month, actual, baseline, is_low, in_relief, .. } = measured
     account = tenant.accounts.first_where(each => each.month == month) else continue
     lost = max(baseline - actual, 0)
     full_minimum = (account.minimum else tenant.lease.minimum).units
@@ -473,7 +502,7 @@ test "the generated airports often backdate a month, and often stop at a year en
 }
 
 fn months_of_relief(records: Airport) -> Int {
-  records.settle().sum(statement => statement.lines.count(line => line.in_relief))
+  records.kiosks.sum(tenant => model(records.gates, tenant).count(row => row.in_relief))
 }
 
 test "once the credits and debts are paid, settling again finds nothing more" (seed: u64) {
@@ -513,14 +542,57 @@ test "later months never change a month that's already settled" (seed: u64, kept
   expect_kept(records.kiosks[0].lease, records.settle()[0].lines, all_lines)
 }
 
-test "with a first month, leaving off earlier accounts changes no line" (seed: u64, left_off: u8) {
-  var records = any_airport(seed)
+test "leaving off earlier accounts changes no line, unless it splits a run or a refund" (
+  seed: u64,
+) {
+  var records = any_refunded_airport(seed)
+  records.kiosks.truncate(1)
   edit tenant = records.kiosks[0]
   tenant.lease.first_month = tenant.lease.first_month else tenant.accounts[0].month
-  all_lines = records.settle()[0].lines
-  count = Int(left_off) % (all_lines.size + 1)
-  records.kiosks[0].accounts.remove_range(0, count)
-  expect records.settle()[0].lines == all_lines[count..]
+  whole = records.settle()[0]
+  for count, line in whole.lines {
+    splits_refund = (whole.years else []).any(
+      year => year.refunded > 0 and year.from < line.month <= year.through
+    )
+    if model_missing_month(records.gates, records.kiosks[0]) is some(month) {
+      expect records.settle() fails :bad_accounts("Coffee", :backdated_without_account(named))
+        and named == month
+    } else if splits_refund {
+      expect records.settle() fails :bad_accounts("Coffee", :misplaced_refund(_))
+    } else {
+      expect records.settle()[0].lines == whole.lines[count..]
+    }
+
+    _ = records.kiosks[0].accounts.remove(0)
+  }
+
+  expect records.settle()[0].lines.is_empty()
+}
+
+test "settling a few months at a time never loses a month's relief" (seed: u64, batch: u8) {
+  var records = any_airport(seed)
+  records.kiosks.truncate(1)
+  edit tenant = records.kiosks[0]
+  tenant.lease.relief.backdate = true
+  tenant.lease.first_month = tenant.accounts[0].month
+  accounts = copy tenant.accounts
+  whole = records.settle()[0].lines
+
+  // The clerk goes back to the month that a refusal names, and keeps each month's latest line.
+  var billed = Map<YearMonth, Line>()
+  for latest in accounts.chunks(1 + Int(batch) % 4) {
+    records.kiosks[0].accounts = copy latest
+    statements = records.settle() catch e {
+      :bad_accounts(_, :backdated_without_account(first)) = e else fail e
+      last = latest[latest.size - 1].month
+      records.kiosks[0].accounts = accounts.filter(account => first <= account.month <= last)
+      records.settle()
+    }
+
+    for line in statements[0].lines { billed[line.month] = line }
+  }
+
+  expect billed.values() == whole
 }
 
 test "later accounts never change a final year, or its lines" (seed: u64, kept: u8) {
@@ -560,7 +632,11 @@ test "a refunded year's accounts can be left off all together, but not in part" 
 
       if year.refunded > 0 and year.from < year.through {
         rest.kiosks[number].accounts.remove(0)
-        expect rest.settle() fails :bad_accounts(_, :misplaced_refund(_))
+        if model_missing_month(rest.gates, rest.kiosks[number]) is none {
+          expect rest.settle() fails :bad_accounts(_, :misplaced_refund(_))
+        } else {
+          expect rest.settle() fails :bad_accounts(_, :backdated_without_account(_))
+        }
       }
     }
   }

@@ -96,6 +96,32 @@ pub spec fn is_backdated(terms: Terms, in_force: [Bool], year_ends: Set<Int>, mo
   }
 }
 
+// Returns the earliest month before `first` that's backdated by a run completed from `first` on.
+pub fn Terms.first_backdated_before(
+  self,
+  standings: [Standing],
+  year_ends: Set<Int>,
+  first: Size,
+) -> Size? {
+  require first <= standings.size
+
+  // A run that reaches any month before `first` reaches the last of them.
+  claim (result is not none)
+    == is_backdated(self, @months_in_force(standings), year_ends, first - 1)
+  claim if result is some(month) { month < first }
+
+  proof later_months_change_nothing(self, standings, first)
+
+  // They're the months that have no relief until the later ones are counted.
+  before = @months_in_relief(standings[..first], year_ends)
+  after = @months_in_relief(standings, year_ends)
+  for month in 0..first {
+    if after[month] and not before[month] { return month }
+  }
+
+  none
+}
+
 // Returns whether each month has relief, before any backdating. A change takes effect in the month
 // that completes its run.
 internal fn Terms.months_in_force(self, standings: [Standing]) -> List<Bool> {
@@ -187,6 +213,25 @@ pub proof fn later_months_only_backdate(
         and after[month]
         and every at in month..kept { standings[at] == :low and not year_ends.has(at) }
     }
+  }
+
+  later_months_change_nothing(terms, standings, kept)
+}
+
+// A month that's backdated still is once there are later months.
+pub proof fn later_months_undo_no_backdating(
+  terms: Terms,
+  standings: [Standing],
+  year_ends: Set<Int>,
+  kept: Size,
+  kept_year_ends: Set<Int>,
+  month: Int,
+) {
+  require kept <= standings.size
+  require every at in 0..kept { kept_year_ends.has(at) == year_ends.has(at) }
+
+  claim if is_backdated(terms, terms.months_in_force(standings[..kept]), kept_year_ends, month) {
+    is_backdated(terms, terms.months_in_force(standings), year_ends, month)
   }
 
   later_months_change_nothing(terms, standings, kept)
