@@ -10,14 +10,23 @@ stet add "$project" airport/kiosk_relief
 
 # The sample in README.md works as it's written.
 sed -n '/^```stet$/,/^```$/p' "$project/README.md" | grep -v '^```' > sample.stet
-stet run sample.stet < "$project/examples/pier-closure.json" > out
+stet build sample.stet --dev -o sample
+
+# A year that's been refunded isn't billed again.
+sed 's/"paid": 10476/&, "refunded": 22536/' "$project/examples/year-end.json" > refunded.json
+./sample < refunded.json > out
 diff - out <<'END'
-Pier A Coffee 2026-01: 0.00
-Pier A Coffee 2026-02: 0.00
-Pier A Coffee 2026-03: 8700.00
-Pier A Coffee 2026-04: 3240.00
-Pier A Coffee 2026-05: 0.00
-Pier A Coffee 2026-06: 0.00
+Pier A 2026-01 to 2026-12: credit 0.00, due 0.00
+END
+
+./sample < "$project/examples/pier-closure.json" > out
+diff - out <<'END'
+Pier A Coffee 2026-01: credit 0.00, due 0.00
+Pier A Coffee 2026-02: credit 0.00, due 0.00
+Pier A Coffee 2026-03: credit 8700.00, due 0.00
+Pier A Coffee 2026-04: credit 3240.00, due 0.00
+Pier A Coffee 2026-05: credit 0.00, due 460.00
+Pier A Coffee 2026-06: credit 0.00, due 0.00
 END
 
 # A caller can build every kind of record, read a statement, and tell one refusal from another.
