@@ -404,6 +404,7 @@ fn model_table(gates: [Gate], tenant: Kiosk) -> Text {
     text.add("{row.month} {row.traffic} {row.baseline} {row.lost} ")
     text.add("{yes_or_no(row.is_low)} {yes_or_no(row.in_relief)} {amounts.map(money).join(" ")}\n")
     if years.first_where(year => year.through == row.month) is some(year) {
+      if year.refunded > 0 { text.add("refund -{money(year.refunded)}\n") }
       sums = [year.minimum, year.percentage_rent, year.rent, year.paid, year.credit, year.due]
       text.add("{year.status} {sums.map(money).join(" ")}\n")
     }
@@ -422,6 +423,24 @@ test "the tables match the model" (seed: u64) {
       .join("\n")
       .lines()
       .map(line => Text(line))
+}
+
+test "a year's payments in the table are the sum of the rows above" (seed: u64) {
+  for statement in any_refunded_airport(seed).settle() {
+    if statement.years is none { continue }
+
+    rows = report.tables([statement]).lines().map(line => Text(line))
+    end = (rows[1].find_bytes("paid") else panic("there's a column of payments")) + "paid".size
+    var sum = Amount(0)
+    for row in rows[2..rows.size - 1] {
+      paid = Amount.read(row[..end].cut_last(' ').1 else "") else panic("each row has a payment")
+      if lease_year.Status.from_name(row.cut(' ').0) is none {
+        sum += paid
+      } else {
+        expect replace(edit sum, 0) == paid
+      }
+    }
+  }
 }
 
 fn model_years_json(gates: [Gate], tenant: Kiosk) -> Text {

@@ -29,6 +29,30 @@ Pier A Coffee 2026-05: credit 0.00, due 460.00
 Pier A Coffee 2026-06: credit 0.00, due 0.00
 END
 
+# Whatever the years, and whatever's been refunded, it bills just the command's totals.
+python3 - "$project/examples/backdated.json" <<'END'
+import itertools, json, os, re, subprocess, sys
+from decimal import Decimal
+
+for year_ends, refunded, first in itertools.product([None, *range(1, 13)], [0, 9000], [0, 1]):
+    with open(sys.argv[1]) as file:
+        records = json.load(file)
+    kiosk = records["kiosks"][0]
+    kiosk["lease"].update(first_month="2026-01", year_ends=year_ends)
+    kiosk["accounts"][7]["paid"] = 5000
+    if year_ends and first == 0:
+        kiosk["accounts"][year_ends - 1]["refunded"] = refunded
+    del kiosk["accounts"][:first]
+
+    text = json.dumps(records)
+    billed = subprocess.check_output(["./sample"], input=text, text=True)
+    output = subprocess.check_output([os.environ["PROGRAM"], "--json"], input=text, text=True)
+    [statement] = json.loads(output, parse_float=Decimal)
+    for name in ["credit", "due"]:
+        amounts = re.findall(name + r" ([\d.]+)", billed)
+        assert sum(map(Decimal, amounts)) == statement[f"total_{name}"], (kiosk["lease"], billed)
+END
+
 # A caller can build every kind of record, read a statement, and tell one refusal from another.
 cat > caller.stet <<'END'
 import time { YearMonth }
