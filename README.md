@@ -68,6 +68,14 @@ above the rent, and its due is what was paid short. Nothing carries from one yea
 rent is than its months' rents, and its `relief`, which is how much higher its rent would be with the
 full minimum.
 
+Once a year's credit has been paid, record it as `refunded` on the year's last account. The months'
+rows stay as they were, and the table shows the refund under `paid`. With `"refunded": 22536`, this
+year ends with
+
+    refund                                                                              -22,536.00
+    final                                            106,000.00  99,079.20  106,000.00  106,000.00      0.00  0.00
+    total                                                                                               0.00  0.00
+
 ## Backdating
 Many leases make the vendor wait for a run of low months, and then grant relief from the first of
 them. For those, add `backdate`:
@@ -147,15 +155,24 @@ import airport/kiosk_relief { Airport }
 fn main() {
   records = json.decode_strict<Airport>(io.read_stdin())
   for statement in records.settle() {
-    for line in statement.lines {
-      Console.print("{statement.kiosk} {line.month}: {line.settlement.credit}")
+    // A year's credit and due replace its months', so never bill both.
+    if statement.years is some(years) {
+      for year in years {
+        period = "{year.from} to {year.through}"
+        Console.print("{statement.kiosk} {period}: credit {year.credit}, due {year.due}")
+      }
+    } else {
+      for line in statement.lines {
+        month = line.settlement
+        Console.print("{statement.kiosk} {line.month}: credit {month.credit}, due {month.due}")
+      }
     }
   }
 }
 ```
 
-A statement's `years` is none if its lease has no `year_ends`. Otherwise it lists the years, and those
-are what to bill from, and not the lines.
+That prints what to bill. A statement's `years` is none if its lease has no `year_ends`. Otherwise it
+lists the years, and those are what to bill from, and not the lines.
 
 In src/, `traffic` counts passengers, `relief` finds the months of relief, `rent` prices one month,
 `kiosk` joins those for a lease, `lease_year` trues up its years, and `airport` checks the records

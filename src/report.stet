@@ -34,6 +34,12 @@ fn year_cells(year: Year) -> List<Text> {
   summary_cells(year.status.name, money)
 }
 
+// The refund goes under `paid`, so that the column adds up to the year's.
+fn refund_cells(year: Year) -> List<Text> {
+  paid = headings.find("paid") else panic("there's a column of payments")
+  ["refund"] + List<Text>.filled(paid - 1, "") + ["-{year.refunded.text().with_commas()}"]
+}
+
 // A row with a label in the first column, and amounts in the last ones.
 fn summary_cells(label: Str, money: [Money]) -> List<Text> {
   require money.size < headings.size
@@ -47,7 +53,10 @@ fn section(statement: Statement) -> Text {
   var rows: List<List<Text>> = [headings]
   for line in statement.lines {
     rows.push(cells(line))
-    if year_through.get(line.month) is some(year) { rows.push(year_cells(year)) }
+    if year_through.get(line.month) is some(year) {
+      if year.refunded > 0 { rows.push(refund_cells(year)) }
+      rows.push(year_cells(year))
+    }
   }
 
   rows.push(summary_cells("total", [statement.total_credit, statement.total_due]))
