@@ -802,3 +802,73 @@ test "accounts may begin after a run, in one that's too short, or with a year" w
       == CommandResult { stdout: "{expected}\n" }
   })
 }
+
+test "a rate can change midyear, and again without repricing the year" with scenarios {
+  var records = edited(year_example, "kiosks.0.accounts.11.refunded", "20000")
+  for at in 6..12 {
+    records = edited(records, "kiosks.0.accounts.{at}.percent_of_sales", "15")
+  }
+
+  for gate in 0..2 {
+    records = edited(records, "gates.{gate}.passengers.2027-01", "80000")
+  }
+
+  year = json.parse(records).at("kiosks").item(0).at("accounts").json()
+  january = `{"month": "2027-01", "sales": 80000, "paid": 10000, "percent_of_sales": 14}`
+  records = edited(records, "kiosks.0.accounts", "{year.trim_suffix("]")},{january}]")
+  expected = """
+    Pier A
+    month    traffic  baseline    lost  low  relief     minimum    of sales        rent        paid    credit       due
+    2026-01   80,000    80,000       0   no      no   10,000.00    8,640.00   10,000.00   10,000.00      0.00      0.00
+    2026-02   78,000    78,000       0   no      no   10,000.00    8,424.00   10,000.00   10,000.00      0.00      0.00
+    2026-03   28,500    95,000  66,500  yes      no   10,000.00    3,078.00   10,000.00   10,000.00      0.00      0.00
+    2026-04   30,000   100,000  70,000  yes      no   10,000.00    3,240.00   10,000.00   10,000.00      0.00      0.00
+    2026-05   31,500   105,000  73,500  yes     yes    3,000.00    3,402.00    3,402.00   10,000.00  6,598.00      0.00
+    2026-06   35,400   118,000  82,600  yes     yes    3,000.00    3,823.20    3,823.20   10,000.00  6,176.80      0.00
+    2026-07  125,000   125,000       0   no     yes   10,000.00   16,875.00   16,875.00   13,500.00      0.00  3,375.00
+    2026-08  122,000   122,000       0   no      no   10,000.00   16,470.00   16,470.00   13,176.00      0.00  3,294.00
+    2026-09   98,000    98,000       0   no      no   10,000.00   13,230.00   13,230.00   10,584.00      0.00  2,646.00
+    2026-10  100,000   100,000       0   no      no   10,000.00   13,500.00   13,500.00   10,800.00      0.00  2,700.00
+    2026-11   92,000    92,000       0   no      no   10,000.00   12,420.00   12,420.00   10,000.00      0.00  2,420.00
+    2026-12   97,000    97,000       0   no      no   10,000.00   13,095.00   13,095.00   10,476.00      0.00  2,619.00
+    refund                                                                               -20,000.00
+    final                                            106,000.00  116,197.20  116,197.20  108,536.00      0.00  7,661.20
+    2027-01   80,000    80,000       0   no      no   10,000.00   11,200.00   11,200.00   10,000.00      0.00  1,200.00
+    open                                              10,000.00   11,200.00   11,200.00   10,000.00      0.00  1,200.00
+    total                                                                                                0.00  8,861.20
+    """
+  with_tool(() => {
+    expect run_command("", input: records) == CommandResult { stdout: "{expected}\n" }
+  })
+}
+
+// Each of these is close to a mistake, but isn't one.
+const unusual_records: Str = """
+  \{"places": ["hall"],
+  "gates": [\{"name": "A1",
+    "routes": [\{"share": 99.5, "via": ["hall"]}, \{"share": 0.5, "via": ["hall"]}],
+    "passengers": \{"2026-01": 499, "2026-02": 500, "2026-03": 50000}}],
+  "kiosks": [\{"name": "Unit 1.000", "frontage": ["hall"],
+    "lease": \{"minimum": "500.00", "percent_of_sales": 1, "baseline": \{"agreed": 50000},
+      "relief": \{"threshold": 1, "months_to_start": 1, "months_to_stop": 1}},
+    "accounts": [
+      \{"month": "2026-01", "sales": 2000, "paid": 500, "percent_of_sales": 0},
+      \{"month": "2026-02", "sales": "8000.20", "paid": 500, "percent_of_sales": 12.5},
+      \{"month": "2026-03", "sales": 60000, "paid": 600}]}]}
+  """
+
+test "a month's own rate is for that month alone, even if it's 0" with scenarios {
+  figures = """
+    month     traffic baseline lost  is_low in_relief sales    full_minimum minimum percentage_rent rent    relief paid   credit due
+    "2026-01" 499     50000    49501 true   true      2000.00  500.00       4.99    0.00            4.99    495.01 500.00 495.01 0.00
+    "2026-02" 500     50000    49500 false  false     8000.20  500.00       500.00  1000.03         1000.03 0.00   500.00 0.00   500.03
+    "2026-03" 50000   50000    0     false  false     60000.00 500.00       500.00  600.00          600.00  0.00   600.00 0.00   0.00
+    """
+  expected = `[{"kiosk":"Unit 1.000","months":`
+    + json_of(figures)
+    + `,"total_credit":495.01,"total_due":500.03}]`
+  with_tool(() => {
+    expect run_command("--json", input: unusual_records)
+      == CommandResult { stdout: "{json.pretty(expected)}\n" }
+  })
+}
