@@ -28,9 +28,10 @@ pub data Lease {
 pub data Account {
   month: YearMonth,
   sales: Money,
-  paid: Money,             // the rent paid for this month, less any credit already given for it
+  paid: Money,  // the rent paid for this month, less any credit already given for it
   minimum: Money? = none,  // in place of the lease's, as after a yearly rise
-  refunded: Money = 0,     // on a final year's last account, what's been returned for that year
+  percent_of_sales: Percent? = none,  // likewise
+  refunded: Money = 0,  // on a final year's last account, what's been returned for that year
 }
 
 pub data Kiosk {
@@ -273,7 +274,7 @@ spec fn is_priced_by(lease: Lease, account: Account, line: Line) -> Bool {
     and amounts.full_minimum == (account.minimum else lease.minimum)
     and is_nearest(
       amounts.percentage_rent.units,
-      account.sales.units * lease.percent_of_sales.units,
+      account.sales.units * (account.percent_of_sales else lease.percent_of_sales).units,
       whole,
     )
     and if line.in_relief and line.traffic.actual < line.traffic.baseline {
@@ -407,7 +408,8 @@ internal fn Kiosk.settle(self, gates: [Gate]) -> List<Line> {
     every at, account in @accounts {
       kept =
         account.paid.units - result[at].settlement.credit.units + result[at].settlement.due.units
-      kept * whole + whole / 2 > account.sales.units * @lease.percent_of_sales.units
+      rate = account.percent_of_sales else @lease.percent_of_sales
+      kept * whole + whole / 2 > account.sales.units * rate.units
         and result[at].settlement.credit <= account.paid
     }
   }
@@ -419,8 +421,8 @@ internal fn Kiosk.settle(self, gates: [Gate]) -> List<Line> {
       line = result[at]
       kept = account.paid.units - line.settlement.credit.units + line.settlement.due.units
       guaranteed = (account.minimum else @lease.minimum).units
-      (kept <= guaranteed
-          or kept * whole - whole / 2 <= account.sales.units * @lease.percent_of_sales.units)
+      rate = account.percent_of_sales else @lease.percent_of_sales
+      (kept <= guaranteed or kept * whole - whole / 2 <= account.sales.units * rate.units)
         and (kept >= guaranteed or line.traffic.actual < line.traffic.baseline)
     }
   }
@@ -483,6 +485,39 @@ pub proof fn earlier_accounts_change_nothing(kiosk: Kiosk, gates: [Gate], left_o
       prove line.in_relief == other.in_relief
       prove line.settlement.minimum == other.settlement.minimum
       prove line.settlement == other.settlement
+    }
+  }
+}
+
+// A new minimum or rate in the lease doesn't reprice an account that gives its own.
+pub proof fn own_terms_fix_the_price(kiosk: Kiosk, gates: [Gate], minimum: Money, rate: Percent) {
+  require are_distinct(gates.map(gate => gate.name))
+
+  spec amended = Kiosk { ..kiosk, lease: Lease { ..kiosk.lease, minimum, percent_of_sales: rate } }
+  claim if kiosk.settle(gates) returns lines and amended.settle(gates) returns repriced {
+    every at, account in kiosk.accounts {
+      if account.minimum is not none and account.percent_of_sales is not none {
+        repriced[at] == lines[at]
+      }
+    }
+  }
+
+  if kiosk.settle(gates) returns lines and amended.settle(gates) returns repriced {
+    prove amended.lease_months() == kiosk.lease_months()
+    prove every at, traffic in amended.traffic_history(gates) {
+      traffic == kiosk.traffic_history(gates)[at]
+    }
+
+    prove amended.traffic_history(gates) == kiosk.traffic_history(gates)
+    prove every at, account in kiosk.accounts {
+      if account.minimum is not none and account.percent_of_sales is not none {
+        repriced[at] == lines[at]
+      }
+    } by {
+      prove repriced[at].traffic == lines[at].traffic
+      prove repriced[at].in_relief == lines[at].in_relief
+      prove repriced[at].settlement.minimum == lines[at].settlement.minimum
+      prove repriced[at].settlement == lines[at].settlement
     }
   }
 }

@@ -101,7 +101,15 @@ fn any_airport(seed: u64) -> Airport {
   }
 
   gates = ["A", "B", "C"].map(name => any_gate(edit rng, name)) + [closed]
-  kiosks = ["Coffee", "News"].map(name => any_kiosk(edit rng, name, gates))
+  var kiosks = ["Coffee", "News"].map(name => any_kiosk(edit rng, name, gates))
+  for edit tenant in kiosks {
+    for edit account in tenant.accounts {
+      if rng.below(6) == 0 {
+        account.percent_of_sales = Percentage.units(rng.below(2_000))
+      }
+    }
+  }
+
   Airport { places, gates, kiosks }
 }
 
@@ -228,7 +236,8 @@ fn model(gates: [Gate], tenant: Kiosk) -> List<Outcome> {
     full_minimum = (account.minimum else tenant.lease.minimum).units
     var minimum = full_minimum
     if in_relief and lost > 0 { minimum = nearest(minimum * (baseline - lost), baseline) }
-    percentage_rent = nearest(account.sales.units * tenant.lease.percent_of_sales.units, 10_000)
+    rate = account.percent_of_sales else tenant.lease.percent_of_sales
+    percentage_rent = nearest(account.sales.units * rate.units, 10_000)
     rent = max(minimum, percentage_rent)
     overpaid = account.paid.units - rent
     outcomes.push(Outcome {
@@ -540,6 +549,26 @@ test "once the credits and debts are paid, settling again finds nothing more" (s
   }
 
   expect records.settle().all(statement => statement.total_credit == 0 and statement.total_due == 0)
+}
+
+test "new terms in a lease don't reprice accounts that keep the old ones" (
+  seed: u64,
+  minimum: units.Money,
+  rate: units.Percent,
+) {
+  var records = any_refunded_airport(seed)
+  settled = records.settle()
+  for edit tenant in records.kiosks {
+    for edit account in tenant.accounts {
+      account.minimum = account.minimum else tenant.lease.minimum
+      account.percent_of_sales = account.percent_of_sales else tenant.lease.percent_of_sales
+    }
+
+    tenant.lease.minimum = minimum
+    tenant.lease.percent_of_sales = rate
+  }
+
+  expect records.settle() == settled
 }
 
 // Expects `later` to begin with `lines`. With `backdate`, the exception is a closing run of low
