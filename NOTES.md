@@ -6,7 +6,7 @@
    number of consecutive months that each have a baseline above 0 and traffic at or above the
    threshold. Once such a run is complete, it does start or stop. Only `backdate` gives relief to a
    month before it starts (rule 11).
-3. Relief never takes the rent below the percentage owed on actual sales.
+3. A month's rent is never below its own percentage of its sales, with or without relief.
 4. Relief never raises the rent, and a month without relief keeps its full minimum.
 5. A vendor is credited exactly what they paid above the resettled rent, and never money that they
    didn't pay. In a final lease year that's the year's rent, and what was refunded isn't paid.
@@ -52,7 +52,8 @@
 - An overpayment is credited even in a month without relief. One month's credit is only set against
   another's debt within a final year.
 - Sales and payments can't be negative.
-- A month's own `minimum` is for that month alone, so after a rise each later month needs one too.
+- A month's own `minimum` or `percent_of_sales` is for that month alone, so after a rise each later
+  month needs one too. One that's `null` isn't given.
 - A JSON field that isn't known is refused.
 - A kiosk with no accounts has no months in its lease, so a detour only puts it on a route during its
   baseline year.

@@ -128,15 +128,18 @@ it would still count toward the run. That's so even if the earlier year is parti
 | `gates[].passengers` | A count for every month from a lease's first through its last account, and for the baseline months that those are compared with. A closed gate has 0. |
 | `total_passengers` | Optional. The airport's published totals, in the form of a gate's `passengers`. For each month that it lists, every gate needs a count, and the counts must add up to exactly that total. **In a month with no total, a gate that's left out can go unnoticed,** and make the credit wrong. |
 | `kiosks[].frontage` | The places from which a passenger can step up to the kiosk. A route with a share above 0 has to pass at least one of them. It must be one of a gate's usual routes, or in a detour that covers a month of the kiosk's baseline year or a month from its lease's first through its last account. |
-| `lease.minimum`, `lease.percent_of_sales` | The monthly minimum, and the airport's share of sales. |
+| `lease.minimum`, `lease.percent_of_sales` | The monthly minimum, and the airport's share of sales, for each account that doesn't give its own. |
 | `lease.baseline` | The traffic that the lease assumed: `{"agreed": 50000}` each month, or `{"year_starting": "2025-01"}` for the kiosk's own traffic in the same calendar month of that year. |
 | `lease.relief` | A month is low if its traffic is below `threshold` percent of the baseline. Relief starts with `months_to_start` low months in a row, and stops with `months_to_stop` in a row at or above it. A month whose baseline is 0 is neither: it breaks both kinds of run, leaves relief on or off as it was, and keeps its full minimum. |
 | `lease.relief.backdate` | Optional. `true`, or `false` if it's left out. With `true`, the earlier months of a run that starts relief get it too, as "Backdating" says. |
 | `lease.first_month` | Optional. The month that runs are counted from. **Without it, the lease begins with its first account,** so accounts that begin during a closure get relief late. It can't be after the first account, and must be after the baseline year. Months before the first account get no line. It's ignored if there are no accounts. |
 | `lease.last_month` | Optional. The lease's last month. An account after it is refused. It ends the last lease year, which may be short. |
 | `lease.year_ends` | Optional. The calendar month, 1 to 12, that ends each lease year. It needs `first_month`, which begins the first year, so that year may be short. Without it, each month stands alone. |
-| `kiosks[].accounts` | Consecutive months, each with its `sales`, the rent `paid` less any credit already given, and optionally a `minimum` in place of the lease's. |
+| `kiosks[].accounts` | Consecutive months, each with its `sales`, the rent `paid` less any credit already given, and optionally a `minimum` or a `percent_of_sales` in place of the lease's, for that month alone. One of 0 counts as given. |
 | `accounts[].refunded` | Optional. On a final year's last account, the money already returned for that year, apart from any that's been taken off a month's `paid`. It keeps a later run from crediting it again. It can't be more than the year's payments, or above 0 on any other account. So a refunded year's accounts can be left off all together, but not in part. |
+
+**Editing a lease's terms reprices every account,** even in a year that's been refunded. So a new
+minimum or rate belongs on each account that it covers, and not in the lease.
 
 In a month of relief, the minimum is multiplied by traffic / baseline, if that's less than 1.
 [NOTES.md](NOTES.md) has the choices that the specification left open.
@@ -210,7 +213,9 @@ statements if and only if all of these hold:
   line but those of the months that gain relief.
 - With the same `first_month`, leaving off a kiosk's earlier accounts never changes a later month's
   line. It can still change the credit, since a year that loses its first month isn't trued up.
-- A month's rent is never below the percentage of sales, rounded to the nearest cent.
+- A month's rent is never below its own percentage of its sales, rounded to the nearest cent. That's
+  the account's `percent_of_sales` if it has one, and otherwise the lease's.
+- A new `minimum` or `percent_of_sales` in the lease changes no line of an account that gives both.
 - The minimum falls only in a month of relief, and by the share of traffic that was lost. Relief
   never raises the rent.
 - A month's credit is exactly what was paid above its rent, and never more than was paid.

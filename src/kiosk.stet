@@ -294,7 +294,8 @@ fn Lease.line_for(self, account: Account, traffic: Traffic, is_low: Bool, in_rel
 
   full_minimum = account.minimum else @minimum
   minimum = if in_relief { rent.reduced_minimum(full_minimum, traffic) } else { full_minimum }
-  percentage_rent = rent.percentage_rent(account.sales, @percent_of_sales)
+  rate = account.percent_of_sales else @percent_of_sales
+  percentage_rent = rent.percentage_rent(account.sales, rate)
   settlement = rent.settle(full_minimum, minimum, percentage_rent, account.paid)
   Line { month: account.month, sales: account.sales, traffic, is_low, in_relief, settlement }
 }
@@ -653,5 +654,20 @@ pub proof fn backdating_never_raises_rent(kiosk: Kiosk, gates: [Gate]) {
     }
 
     prove plain.traffic_history(gates) == kiosk.traffic_history(gates)
+    prove every at, line in kiosk.settle(gates) {
+      other = plain.settle(gates)[at]
+      line.traffic == other.traffic
+        and line.settlement.percentage_rent == other.settlement.percentage_rent
+    }
+
+    prove every at, line in kiosk.settle(gates) {
+      other = plain.settle(gates)[at]
+      if line.in_relief != other.in_relief { line.is_low and line.in_relief }
+    }
+
+    prove every at, line in kiosk.settle(gates) {
+      other = plain.settle(gates)[at]
+      if line.in_relief == other.in_relief { line.settlement.minimum == other.settlement.minimum }
+    }
   }
 }

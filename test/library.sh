@@ -94,6 +94,9 @@ fn main() {
   records.kiosks[0].lease.relief = ReliefTerms { ..relief, months_to_start: 2, backdate: true }
   Console.print("backdated credit {records.settle()[0].lines[0].settlement.credit}")
 
+  records.kiosks[0].accounts[0] = Account { month: may, sales: 2_000, paid: 0, percent_of_sales: 25 }
+  Console.print("rent at its own rate {records.settle()[0].lines[0].settlement.rent}")
+
   records.gates[0].passengers.clear()
   _ = records.settle() catch e {
     if e is :bad_traffic(_, :no_count(name, month)) { Console.print("{name} lacks {month}") }
@@ -106,6 +109,7 @@ diff - out <<'END'
 lost 60, credit 600.00
 final through 2026-05, credit 350.00
 backdated credit 600.00
+rent at its own rate 500.00
 A1 lacks 2026-05
 END
 
