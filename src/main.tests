@@ -129,6 +129,8 @@ table Mistake       | from: Str              | to: Str                          
   negative_count    | `"2026-03": 0`         | `"2026-03": -4`                        | "can't be negative"
   negative_sales    | "2500"                 | "-2500"                                | `accounts[2].sales": can't be negative`
   part_of_a_cent    | "2500"                 | "2500.005"                             | "at most 2 digits after the point"
+  thousands         | `"minimum": 9000`      | `"minimum": 9.000`                     | `lease.minimum": must have at most 2 digits after the point`
+  quoted_thousands  | "48000"                | `"48.000"`                             | `accounts[3].sales": must have at most 2 digits after the point`
   missing_payment   | `, "paid": 8000`       | ""                                     | `accounts[4].paid": is needed`
   skipped_month     | `"month": "2026-06"`   | `"month": "2026-07"`                   | "2026-07 follows 2026-05"
   threshold         | `"threshold": 80`      | `"threshold": 180`                     | "must be a percentage from 0 to 100"
