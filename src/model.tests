@@ -491,6 +491,45 @@ test "the JSON matches the model, for records that were read from JSON" (seed: u
   expect printed.replace(" ", "").replace("\n", "") == "[{expected}]".replace("\n", "")
 }
 
+// Lists each number that has a point, as the steps that lead to it and the path in a refusal.
+fn decimals_in(node: json.Node, steps: [Text], path: Str) -> List<(List<Text>, Text, Text)> {
+  var found = List<(List<Text>, Text, Text)>()
+  match node.value() {
+    :number(written) => if written.has('.') { found.push((copy steps, Text(path), Text(written))) }
+    :list(items) => for at, item in items.list() {
+      found.append(decimals_in(item, steps + ["{at}"], "{path}[{at}]"))
+    }
+    :object(members) => for member in members {
+      found.append(decimals_in(member.value, steps + [Text(member.name)], "{path}.{member.name}"))
+    }
+    else => {}
+  }
+
+  found
+}
+
+// The records are written with a point in every amount and percentage, so this finds them all.
+test "any amount or percentage is read with two places, and refused with more" (seed: u64) {
+  var rng = random.new(seed)
+  records = any_refunded_airport(seed)
+  document = json.parse(json.encode(records))
+  fields = decimals_in(document.root(), [], "").group_by(((steps, _, _)) => steps.last())
+  places_of_field = fields.values()[rng.below(fields.size)]
+  (steps, path, written) = places_of_field[rng.below(places_of_field.size)]
+
+  extra = ["", "0", "00", "5", "0".repeat(30)][rng.below(5)]
+  spelling = if rng.below(2) == 0 { written + extra } else { json.quote(written + extra) }
+  var tree = document.tree()
+  value = json.Tree.read_json(spelling) else panic("it's a number or a string")
+  expect tree.put_at(steps.map(step => step[..]), value)
+  if extra.is_empty() {
+    expect json.decode_strict<Airport>(tree.json()).settle() == records.settle()
+  } else {
+    expect json.decode_strict<Airport>(tree.json()) fails json.Error(e)
+      and e.public_message() == "\"{path[1..]}\": must have at most 2 digits after the point"
+  }
+}
+
 test "the generated airports often start relief and stop it again" {
   var stops = 0
   for seed in 0..50 {
