@@ -54,6 +54,7 @@
 - Sales and payments can't be negative.
 - A month's own `minimum` or `percent_of_sales` is for that month alone, so after a rise each later
   month needs one too. One that's `null` isn't given.
+- The digits after a point are counted as they're written, so `9.000e3` is refused, and `9e3` isn't.
 - A JSON field that isn't known is refused.
 - A kiosk with no accounts has no months in its lease, so a detour only puts it on a route during its
   baseline year.

@@ -117,7 +117,8 @@ it would still count toward the run. That's so even if the earlier year is parti
 
 ## The records
 [examples/pier-closure.json](examples/pier-closure.json) shows the layout. Months are written as
-`"2026-03"`, and money and percentages have up to two decimal places.
+`"2026-03"`. Money and percentages have up to two digits after the point, in quotes or not. More are
+refused even if they're zeros, since `9.000` could mean nine thousand.
 
 | Field | Meaning |
 |-|-|
@@ -248,13 +249,15 @@ can still give too much relief or too little. They don't show that reading or pr
 proved to refuse just the detours that share a month. Decoding fails if a check does, but building
 such a record in code panics, so test outside values first, as with `Routes.of` and `Money.of`.
 Decode with `json.decode_strict`, as the command does. Plain `json.decode` skips a misspelled field,
-so a detour or `backdate` could be lost with no warning.
+so a detour or `backdate` could be lost with no warning. Both refuse a third digit after the point,
+but only JSON's readers do. If you read amounts from another format, or with `Amount.read`, `9.000` is
+taken as 9.00, so check the text yourself.
 
 **Only tested:**
 - That the command reads the file that was named, and exits with 2 for a wrong option or a file that
   it can't read.
-- Reading the JSON. That includes refusing a missing or unknown field, or a `backdate` that isn't
-  `true` or `false`.
+- Reading the JSON. That includes refusing a missing or unknown field, a third digit after the point,
+  or a `backdate` that isn't `true` or `false`.
 - Which problem a refusal names, such as the earliest month with a wrong total.
 - That leaving off earlier accounts is refused only if it splits a refunded year, or leaves out a
   month that the rest backdate.

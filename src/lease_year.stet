@@ -13,7 +13,6 @@ pub type Status =
   | final    // Every one of its months has an account.
 
 // One lease year of a kiosk's statement. Unless it's final, each amount is the sum of its months'.
-// The command's JSON has these fields, in this order.
 pub data Year {
   from: YearMonth,     // the month of its first account
   through: YearMonth,  // the month of its last account

@@ -219,6 +219,26 @@ test "each number is accepted to the end of its range, and refused beyond it" wi
   )
 }
 
+test "a third place is refused however it's spelled or decoded, but not in a name" with scenarios {
+  with_tool(() => {
+    for minimum in ["9.000e3", "0.000", `"9\u002e000"`, `"9.00\u0030"`] {
+      records = example.replace(`"minimum": 9000`, `"minimum": ` + minimum)
+      expect_refusal(records, `lease.minimum": must have at most 2 digits after the point`)
+      expect json.decode<Airport>(records) fails json.Error { path: "kiosks[0].lease.minimum", .. }
+      expect json.parse(records).root().decode<Airport>() fails json.Error { .. }
+    }
+
+    for minimum in ["9000.0", "9e3", "9.00e3", `"9000.00"`] {
+      records = example.replace(`"minimum": 9000`, `"minimum": ` + minimum)
+      expect run_command("", input: records) == CommandResult { stdout: example_statement }
+      expect json.parse(records).root().decode<Airport>().kiosks[0].lease.minimum == 9_000
+    }
+
+    renamed = example.replace(`"pier A"`, `"9.000"`).replace(`"A1"`, `"1.000"`)
+    expect run_command("", input: renamed) == CommandResult { stdout: example_statement }
+  })
+}
+
 test "a bad count's month, or an unknown field, is named without its control codes" with scenarios {
   with_tool(() => {
     for bad in ["-4", "1.5", "null"] {

@@ -5,7 +5,7 @@ import time { YearMonth }
 import unicode
 import ./airport { Statement }
 import ./kiosk { Line }
-import ./lease_year { Year }
+import ./lease_year { Status, Year }
 import ./units { Money, Passengers }
 
 const headings: List<Text> = [
@@ -68,12 +68,17 @@ fn section(statement: Statement) -> Text {
 // Returns a table for each kiosk, with a blank line between them.
 pub fn tables(statements: [Statement]) -> Text { statements.map(section).join("\n") }
 
+// An amount in the JSON. Money's reader is written by hand, so it can't be proved to read back.
+type Figure = Decimal(2)
+
+fn figure(amount: Money) -> Figure { Figure.units(amount.units) }
+
 data JsonStatement {
   kiosk: Text,
   months: List<JsonMonth>,
-  years: List<Year>? = none,
-  total_credit: Money,
-  total_due: Money,
+  years: List<JsonYear>? = none,
+  total_credit: Figure,
+  total_due: Figure,
 }
 
 data JsonMonth {
@@ -83,15 +88,32 @@ data JsonMonth {
   lost: Passengers,
   is_low: Bool,
   in_relief: Bool,
-  sales: Money,
-  full_minimum: Money,
-  minimum: Money,
-  percentage_rent: Money,
-  rent: Money,
-  relief: Money,
-  paid: Money,
-  credit: Money,
-  due: Money,
+  sales: Figure,
+  full_minimum: Figure,
+  minimum: Figure,
+  percentage_rent: Figure,
+  rent: Figure,
+  relief: Figure,
+  paid: Figure,
+  credit: Figure,
+  due: Figure,
+}
+
+data JsonYear {
+  from: YearMonth,
+  through: YearMonth,
+  status: Status,
+  sales: Figure,
+  full_minimum: Figure,
+  minimum: Figure,
+  percentage_rent: Figure,
+  rent: Figure,
+  relief: Figure,
+  true_up: Figure,
+  refunded: Figure,
+  paid: Figure,
+  credit: Figure,
+  due: Figure,
 }
 
 JsonStatement is Json
@@ -105,23 +127,47 @@ spec fn is_json_of_line(written: JsonMonth, line: Line) -> Bool {
     and written.lost == max(line.traffic.baseline - line.traffic.actual, 0)
     and written.is_low == line.is_low
     and written.in_relief == line.in_relief
-    and written.sales == line.sales
-    and written.full_minimum == amounts.full_minimum
-    and written.minimum == amounts.minimum
-    and written.percentage_rent == amounts.percentage_rent
-    and written.rent == amounts.rent
-    and written.relief == amounts.relief
-    and written.paid == amounts.paid
-    and written.credit == amounts.credit
-    and written.due == amounts.due
+    and written.sales.units == line.sales.units
+    and written.full_minimum.units == amounts.full_minimum.units
+    and written.minimum.units == amounts.minimum.units
+    and written.percentage_rent.units == amounts.percentage_rent.units
+    and written.rent.units == amounts.rent.units
+    and written.relief.units == amounts.relief.units
+    and written.paid.units == amounts.paid.units
+    and written.credit.units == amounts.credit.units
+    and written.due.units == amounts.due.units
+}
+
+spec fn is_json_of_year(written: JsonYear, year: Year) -> Bool {
+  written.from == year.from
+    and written.through == year.through
+    and written.status == year.status
+    and written.sales.units == year.sales.units
+    and written.full_minimum.units == year.full_minimum.units
+    and written.minimum.units == year.minimum.units
+    and written.percentage_rent.units == year.percentage_rent.units
+    and written.rent.units == year.rent.units
+    and written.relief.units == year.relief.units
+    and written.true_up.units == year.true_up.units
+    and written.refunded.units == year.refunded.units
+    and written.paid.units == year.paid.units
+    and written.credit.units == year.credit.units
+    and written.due.units == year.due.units
+}
+
+spec fn is_json_of_years(written: List<JsonYear>?, years: List<Year>?) -> Bool {
+  settled = years else return written is none
+  written is some(rows)
+    and rows.size == settled.size
+    and every at, year in settled { is_json_of_year(rows[at], year) }
 }
 
 spec fn is_json_of(written: [JsonStatement], statements: [Statement]) -> Bool {
   written.size == statements.size and every at, statement in statements {
     written[at].kiosk == statement.kiosk
-      and written[at].years == statement.years
-      and written[at].total_credit == statement.total_credit
-      and written[at].total_due == statement.total_due
+      and is_json_of_years(written[at].years, statement.years)
+      and written[at].total_credit.units == statement.total_credit.units
+      and written[at].total_due.units == statement.total_due.units
       and written[at].months.size == statement.lines.size
       and every month, line in statement.lines { is_json_of_line(written[at].months[month], line) }
   }
@@ -138,15 +184,36 @@ fn json_month(line: Line) -> JsonMonth {
     lost: line.traffic.lost(),
     is_low: line.is_low,
     in_relief: line.in_relief,
-    sales: line.sales,
-    full_minimum: amounts.full_minimum,
-    minimum: amounts.minimum,
-    percentage_rent: amounts.percentage_rent,
-    rent: amounts.rent,
-    relief: amounts.relief,
-    paid: amounts.paid,
-    credit: amounts.credit,
-    due: amounts.due,
+    sales: figure(line.sales),
+    full_minimum: figure(amounts.full_minimum),
+    minimum: figure(amounts.minimum),
+    percentage_rent: figure(amounts.percentage_rent),
+    rent: figure(amounts.rent),
+    relief: figure(amounts.relief),
+    paid: figure(amounts.paid),
+    credit: figure(amounts.credit),
+    due: figure(amounts.due),
+  }
+}
+
+fn json_year(year: Year) -> JsonYear {
+  claim is_json_of_year(result, year)
+
+  JsonYear {
+    from: year.from,
+    through: year.through,
+    status: year.status,
+    sales: figure(year.sales),
+    full_minimum: figure(year.full_minimum),
+    minimum: figure(year.minimum),
+    percentage_rent: figure(year.percentage_rent),
+    rent: figure(year.rent),
+    relief: figure(year.relief),
+    true_up: figure(year.true_up),
+    refunded: figure(year.refunded),
+    paid: figure(year.paid),
+    credit: figure(year.credit),
+    due: figure(year.due),
   }
 }
 
@@ -158,9 +225,9 @@ pub fn as_json(statements: [Statement]) -> Text {
   written = statements.map(statement => JsonStatement {
     kiosk: statement.kiosk,
     months: statement.lines.map(json_month),
-    years: statement.years,
-    total_credit: statement.total_credit,
-    total_due: statement.total_due,
+    years: statement.years.map(years => years.map(json_year)),
+    total_credit: figure(statement.total_credit),
+    total_due: figure(statement.total_due),
   })
 
   "{json.pretty(json.encode(written))}\n"

@@ -1,4 +1,6 @@
 // The quantities that the other modules share.
+import format
+import json { Json }
 
 // An exact amount in the lease's currency.
 pub type Amount = Decimal(2)
@@ -15,6 +17,44 @@ pub fn total(amounts: [Money]) -> Money? {
 
 pub type Percentage = Decimal(2)
 pub type Percent = Percentage where 0 <= it <= 100, "must be a percentage from 0 to 100"
+
+pub Amount is Json {
+  fn put_to(self, edit out: json.Out, _: format.Levels) { out.put_units(@units, 2) }
+
+  fn get_from<I: format.Reader of json.In>(edit input: I, _: format.Levels) -> Amount? {
+    Amount.units(try read_hundredths(edit input))
+  }
+}
+
+pub Percentage is Json {
+  fn put_to(self, edit out: json.Out, _: format.Levels) { out.put_units(@units, 2) }
+
+  fn get_from<I: format.Reader of json.In>(edit input: I, _: format.Levels) -> Percentage? {
+    Percentage.units(try read_hundredths(edit input))
+  }
+}
+
+// Reads a number as any Decimal(2) is read, but refuses even a 0 in a third place. Whoever writes
+// 9.000 may well mean nine thousand.
+fn read_hundredths<I: format.Reader of json.In>(edit input: I) -> Int? {
+  (written, hundredths) = try input.own(reader => {
+    var ahead = copy reader
+    (ahead.digits() else "", try reader.units(2))
+  })
+
+  accepted = if places_written(written) <= 2 { some(hundredths) } else { none }
+  input.read_or_unfit(accepted, "must have at most 2 digits after the point")
+}
+
+const digits = ascii_set("0123456789")
+
+// Counts the digits between a number's point and any exponent.
+fn places_written(number: Str) -> Int {
+  fraction = number.cut('.').1 else return 0
+  fraction.skip(0, digits)
+}
+
+expect ["9000", "9.5", "9.000", "9.00e3", "9.000E+3"].map(places_written) == [0, 1, 3, 2, 3]
 
 // 100%, in the hundredths of a percent that a Percent's `units` counts.
 pub const whole = 10_000

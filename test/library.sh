@@ -29,6 +29,13 @@ Pier A Coffee 2026-05: credit 0.00, due 460.00
 Pier A Coffee 2026-06: credit 0.00, due 0.00
 END
 
+# A caller's own decoding refuses a point between thousands, as the command does.
+sed 's/"minimum": 9000/"minimum": 9.000/' "$project/examples/pier-closure.json" > thousands.json
+if ./sample < thousands.json > out 2>&1 || ! grep -q 'minimum.*at most 2 digits' out; then
+  echo "expected a minimum of 9.000 to be refused, but got: $(cat out)"
+  exit 1
+fi
+
 # Whatever the years, and whatever's been refunded, it bills just the command's totals.
 python3 - "$project/examples/backdated.json" <<'END'
 import itertools, json, os, re, subprocess, sys
