@@ -134,6 +134,8 @@ table Mistake       | from: Str              | to: Str                          
   missing_payment   | `, "paid": 8000`       | ""                                     | `accounts[4].paid": is needed`
   skipped_month     | `"month": "2026-06"`   | `"month": "2026-07"`                   | "2026-07 follows 2026-05"
   threshold         | `"threshold": 80`      | `"threshold": 180`                     | "must be a percentage from 0 to 100"
+  low_as_fraction   | `"threshold": 80`      | `"threshold": 0.8`                     | `relief.threshold": is in percent`
+  rate_as_fraction  | `sales": 12`           | `sales": 0.12`                         | `lease.percent_of_sales": is in percent`
   empty_run         | `start": 2`            | `start": 0`                            | "must be at least 1"
   late_baseline     | `"agreed": 50000`      | `"year_starting": "2025-06"`           | "must end before 2026-01"
   late_first_month  | `"baseline"`           | `"first_month": "2026-02", "baseline"` | "first_month, 2026-02, is after its first account"
