@@ -1,5 +1,6 @@
 // These tests run the real main on a simulated machine.
 import server/scenarios { CommandResult, run_command, start_command }
+import ./units
 
 const example: Str = embed "../examples/pier-closure.json"
 const example_statement: Str = embed "../examples/pier-closure.txt"
@@ -219,6 +220,22 @@ test "each number is accepted to the end of its range, and refused beyond it" wi
       expect_refusal(example_with(limit.path, limit.beyond), limit.message)
     }
   )
+}
+
+test "a percentage that sets the rent is accepted just if it's 0, or from 1 to 100" {
+  field = each("lease.relief.threshold", "lease.percent_of_sales", "accounts.2.percent_of_sales")
+  records = example_with("kiosks.0.{field}", `"VALUE"`)
+  for hundredths in -100..=10_100 {
+    text = records.replace(`"VALUE"`, "{units.Percentage.units(hundredths)}")
+    if hundredths == 0 or 100 <= hundredths <= 10_000 {
+      expect json.decode_strict<Airport>(text) succeeds
+    } else {
+      reason = if 0 < hundredths < 100 { "is in percent" } else { "from 0 to 100" }
+      expect json.decode_strict<Airport>(text) fails json.Error(e)
+        and e.path == "kiosks[0].{field.replace(".2", "[2]")}"
+        and e.public_message().contains(reason)
+    }
+  }
 }
 
 test "a third place is refused however it's spelled or decoded, but not in a name" with scenarios {
