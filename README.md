@@ -118,7 +118,9 @@ it would still count toward the run. That's so even if the earlier year is parti
 ## The records
 [examples/pier-closure.json](examples/pier-closure.json) shows the layout. Months are written as
 `"2026-03"`. Money and percentages have up to two digits after the point, in quotes or not. More are
-refused even if they're zeros, since `9.000` could mean nine thousand.
+refused even if they're zeros, since `9.000` could mean nine thousand. Percentages are in percent,
+so 80% is `80`. A `threshold` or a `percent_of_sales`, in a lease or an account, must be 0 or from 1
+to 100, since `0.8` was probably meant as 80%. A route's `share` may be below 1.
 
 | Field | Meaning |
 |-|-|
@@ -247,11 +249,11 @@ can still give too much relief or too little. They don't show that reading or pr
 **Checked at run time,** as a record is read or built: the ranges of numbers, that shares add up to
 100, that a detour doesn't end before it begins, and that detours don't overlap. That last check is
 proved to refuse just the detours that share a month. Decoding fails if a check does, but building
-such a record in code panics, so test outside values first, as with `Routes.of` and `Money.of`.
-Decode with `json.decode_strict`, as the command does. Plain `json.decode` skips a misspelled field,
-so a detour or `backdate` could be lost with no warning. Both refuse a third digit after the point,
-but only JSON's readers do. If you read amounts from another format, or with `Amount.read`, `9.000` is
-taken as 9.00, so check the text yourself.
+such a record in code panics, so test outside values first, as with `Routes.of`, `Money.of` and
+`LeasePercent.of`. Decode with `json.decode_strict`, as the command does. Plain `json.decode` skips
+a misspelled field, so a detour or `backdate` could be lost with no warning. Both refuse a third
+digit after the point, but only JSON's readers do. If you read amounts from another format, or with
+`Amount.read`, `9.000` is taken as 9.00, so check the text yourself.
 
 **Only tested:**
 - That the command reads the file that was named, and exits with 2 for a wrong option or a file that

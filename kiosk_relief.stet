@@ -28,6 +28,7 @@ pub type Amount = units.Amount
 pub type Money = units.Money
 pub type Percentage = units.Percentage
 pub type Percent = units.Percent
+pub type LeasePercent = units.LeasePercent
 pub type Passengers = units.Passengers
 pub type MonthCount = relief.MonthCount
 pub type CalendarMonth = kiosk.CalendarMonth

@@ -5,7 +5,7 @@ import time { YearMonth }
 import ./relief
 import ./rent { Settlement }
 import ./traffic { Catchment, Detour, Gate, Route, is_countable, is_during, is_footfall }
-import ./units { Money, Passengers, Percent, Traffic, are_distinct, is_nearest, whole }
+import ./units { LeasePercent, Money, Passengers, Traffic, are_distinct, is_nearest, whole }
 
 // The traffic that the lease assumed.
 pub type Baseline =
@@ -16,7 +16,7 @@ pub type CalendarMonth = Int where 1 <= it <= 12, "must be a month from 1 to 12"
 
 pub data Lease {
   minimum: Money,  // for each month
-  percent_of_sales: Percent,
+  percent_of_sales: LeasePercent,
   baseline: Baseline,
   relief: relief.Terms,
   first_month: YearMonth? = none,  // where runs are counted from, if it's not the first account
@@ -30,7 +30,7 @@ pub data Account {
   sales: Money,
   paid: Money,  // the rent paid for this month, less any credit already given for it
   minimum: Money? = none,  // in place of the lease's, as after a yearly rise
-  percent_of_sales: Percent? = none,  // likewise
+  percent_of_sales: LeasePercent? = none,  // likewise
   refunded: Money = 0,  // on a final year's last account, what's been returned for that year
 }
 
@@ -491,7 +491,12 @@ pub proof fn earlier_accounts_change_nothing(kiosk: Kiosk, gates: [Gate], left_o
 }
 
 // A new minimum or rate in the lease doesn't reprice an account that gives its own.
-pub proof fn own_terms_fix_the_price(kiosk: Kiosk, gates: [Gate], minimum: Money, rate: Percent) {
+pub proof fn own_terms_fix_the_price(
+  kiosk: Kiosk,
+  gates: [Gate],
+  minimum: Money,
+  rate: LeasePercent,
+) {
   require are_distinct(gates.map(gate => gate.name))
 
   spec amended = Kiosk { ..kiosk, lease: Lease { ..kiosk.lease, minimum, percent_of_sales: rate } }

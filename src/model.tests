@@ -8,7 +8,7 @@ import ./lease_year { Year }
 import ./relief
 import ./report
 import ./traffic { Detour, Gate, Route, Routes }
-import ./units { Amount, Percentage }
+import ./units { Amount, LeasePercent, Percentage }
 
 const places: List<Text> = ["hall", "east", "west", "bridge"]
 
@@ -44,6 +44,11 @@ fn any_gate(edit rng: Rng, name: Str) -> Gate {
   Gate { name, routes: any_routes(edit rng), detours: [detour], passengers }
 }
 
+fn any_rate(edit rng: Rng) -> LeasePercent {
+  rate = Percentage.units(rng.below(2_000))
+  if rate < 1 { 0 } else { rate }
+}
+
 fn any_account(edit rng: Rng, month: YearMonth) -> Account {
   Account {
     month,
@@ -60,7 +65,7 @@ fn any_kiosk(edit rng: Rng, name: Str, gates: [Gate]) -> Kiosk {
   first_account = if has_first_month { lease_start + rng.below(6) } else { lease_start }
   lease = Lease {
     minimum: Amount.units(rng.below(1_000)),
-    percent_of_sales: Percentage.units(rng.below(2_000)),
+    percent_of_sales: any_rate(edit rng),
     baseline: if rng.below(3) == 0 { :agreed(rng.below(13)) } else { :year_starting(months[0]) },
     relief: relief.Terms {
       threshold: Percentage(25 * rng.below(5)),
@@ -104,9 +109,7 @@ fn any_airport(seed: u64) -> Airport {
   var kiosks = ["Coffee", "News"].map(name => any_kiosk(edit rng, name, gates))
   for edit tenant in kiosks {
     for edit account in tenant.accounts {
-      if rng.below(6) == 0 {
-        account.percent_of_sales = Percentage.units(rng.below(2_000))
-      }
+      if rng.below(6) == 0 { account.percent_of_sales = any_rate(edit rng) }
     }
   }
 
@@ -593,7 +596,7 @@ test "once the credits and debts are paid, settling again finds nothing more" (s
 test "new terms in a lease don't reprice accounts that keep the old ones" (
   seed: u64,
   minimum: units.Money,
-  rate: units.Percent,
+  rate: LeasePercent,
 ) {
   var records = any_refunded_airport(seed)
   settled = records.settle()

@@ -1,12 +1,12 @@
 // Decides in which months a kiosk has relief.
 must not panic
 
-import ./units { Percent, Traffic, whole }
+import ./units { LeasePercent, Traffic, whole }
 
 pub type MonthCount = Int where it >= 1, "must be at least 1"
 
 pub data Terms {
-  threshold: Percent,  // Traffic is low when it's below this share of the baseline.
+  threshold: LeasePercent,  // Traffic is low when it's below this share of the baseline.
   months_to_start: MonthCount,
   months_to_stop: MonthCount,
   backdate: Bool = false,  // whether the earlier months of a run that starts relief get it too

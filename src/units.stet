@@ -18,6 +18,10 @@ pub fn total(amounts: [Money]) -> Money? {
 pub type Percentage = Decimal(2)
 pub type Percent = Percentage where 0 <= it <= 100, "must be a percentage from 0 to 100"
 
+// A threshold or a share of sales. One below 1% was surely meant as a fraction.
+pub type LeasePercent = Percent
+  where it == 0 or it >= 1, "is in percent, so it must be 0 or at least 1 (write 80 for 80%)"
+
 pub Amount is Json {
   fn put_to(self, edit out: json.Out, _: format.Levels) { out.put_units(@units, 2) }
 
