@@ -79,7 +79,9 @@ for each in yearly["kiosks"]:
     each["lease"]["year_ends"] = 6
     each["accounts"][-7]["refunded"] = 500
 records = json.dumps(yearly).encode()
-assert subprocess.check_output(command[:1], input=records).count(b"\nfinal ") == 20 * KIOSKS
+tables = subprocess.check_output(command[:1], input=records)
+assert tables.count(b"\nfinal ") == 20 * KIOSKS
+assert tables.count(b"\nrefund ") == tables.count(b" -500.00\nfinal ") == KIOSKS
 trued_up = subprocess.check_output(command[:1] + ["--json"], input=records)
 for monthly, statement in zip(statements, json.loads(trued_up, parse_float=Decimal), strict=True):
     assert statement["months"] == monthly["months"], statement["kiosk"]
@@ -104,6 +106,32 @@ for year_ends, gained in [(None, ["2030-01", "2030-02"]), (1, ["2030-02"])]:
         expected = [(month, 8000) for month in gained] if plain["total_credit"] else []
         assert changed == expected, statement["kiosk"]
 
+
+def expect_refusal(records, reason):
+    refusal = subprocess.run(command[:1], input=records, capture_output=True, text=True)
+    assert (refusal.returncode, refusal.stdout) == (1, "")
+    assert reason in refusal.stderr, refusal.stderr
+
+
+# The last kiosk on the closed pier has accounts from the month that completes its run.
+late = backdating["kiosks"][KIOSKS - PIERS]
+late["accounts"] = late["accounts"][SETTLED.index("2030-03") :]
+expect_refusal(json.dumps(backdating), f"{late['name']}: relief is backdated to 2030-02")
+
+# Every account keeps the old rate, so the leases' new one changes nothing.
+amended = {**airport, "kiosks": [kiosk(number) for number in range(KIOSKS)]}
+for each in amended["kiosks"]:
+    each["lease"]["percent_of_sales"] = 95
+    for account in each["accounts"]:
+        account["percent_of_sales"] = "10.00"
+output = subprocess.check_output(command[:1] + ["--json"], input=json.dumps(amended).encode())
+assert json.loads(output, parse_float=Decimal) == statements
+
+# The very last of them is miswritten.
+for rate, reason in [("10.000", "must have at most 2 digits"), ("0.10", "is in percent")]:
+    amended["kiosks"][-1]["accounts"][-1]["percent_of_sales"] = rate
+    expect_refusal(json.dumps(amended), f'accounts[{len(SETTLED) - 1}].percent_of_sales": {reason}')
+
 # With accounts from the middle of the closure, every kiosk's months are as they were.
 for each in airport["kiosks"]:
     each["accounts"] = each["accounts"][-12:]
@@ -113,6 +141,4 @@ for statement, rest in zip(statements, json.loads(later, parse_float=Decimal), s
 
 # One gate in 250 is left out.
 airport["gates"].pop(0)
-refusal = subprocess.run(command[:1], input=json.dumps(airport), capture_output=True, text=True)
-assert (refusal.returncode, refusal.stdout) == (1, "")
-assert "2020-01 add up to 4980000, but total_passengers has 5000000" in refusal.stderr
+expect_refusal(json.dumps(airport), "2020-01 add up to 4980000, but total_passengers has 5000000")
