@@ -473,13 +473,11 @@ pub proof fn earlier_accounts_change_nothing(kiosk: Kiosk, gates: [Gate], left_o
   if kiosk.settle(gates) returns lines
       and left_off < kiosk.accounts.size
       and not omits_backdated_month(later, gates) {
-    prove later.settle(gates) succeeds
     prove later.lease_months() == kiosk.lease_months()
     prove every at, traffic in later.traffic_history(gates) {
       traffic == kiosk.traffic_history(gates)[at]
     }
 
-    prove later.traffic_history(gates) == kiosk.traffic_history(gates)
     prove every at, line in later.settle(gates) { line == lines[left_off + at] } by {
       spec other = lines[left_off + at]
       prove line.traffic == other.traffic
