@@ -45,6 +45,8 @@
 - A refund above a year's credit is accepted, up to the year's payments, and the excess is due.
 - A year is refused as too large if the sum of any of its months' amounts is, even the rents before
   the true-up or the payments before the refund.
+- A total that doesn't fit in 63 bits of cents is refused, even if that's only because leaving off
+  accounts made a year partial. That's the one exception to rule 8.
 - A connecting passenger who's in the counts of two gates is two passengers. For rule 1 above, the
   counts have to put each passenger at one gate.
 - A month's traffic is rounded once, to the nearest passenger, and that's the figure that is compared

@@ -135,7 +135,7 @@ to 100, since `0.8` was probably meant as 80%. A route's `share` may be below 1.
 | `lease.baseline` | The traffic that the lease assumed: `{"agreed": 50000}` each month, or `{"year_starting": "2025-01"}` for the kiosk's own traffic in the same calendar month of that year. |
 | `lease.relief` | A month is low if its traffic is below `threshold` percent of the baseline. Relief starts with `months_to_start` low months in a row, and stops with `months_to_stop` in a row at or above it. A month whose baseline is 0 is neither: it breaks both kinds of run, leaves relief on or off as it was, and keeps its full minimum. |
 | `lease.relief.backdate` | Optional. `true`, or `false` if it's left out. With `true`, the earlier months of a run that starts relief get it too, as "Backdating" says. |
-| `lease.first_month` | Optional. The month that runs are counted from. **Without it, the lease begins with its first account,** so accounts that begin during a closure get relief late. It can't be after the first account, and must be after the baseline year. Months before the first account get no line. It's ignored if there are no accounts. |
+| `lease.first_month` | Optional. The month that runs are counted from. **Without it, the lease begins with its first account,** so accounts that begin during a closure get relief late. It can't be after the first account, and must be after the baseline year. Months before the first account get no line, and "Backdating" says when that's refused. It's ignored if there are no accounts. |
 | `lease.last_month` | Optional. The lease's last month. An account after it is refused. It ends the last lease year, which may be short. |
 | `lease.year_ends` | Optional. The calendar month, 1 to 12, that ends each lease year. It needs `first_month`, which begins the first year, so that year may be short. Without it, each month stands alone. |
 | `kiosks[].accounts` | Consecutive months, each with its `sales`, the rent `paid` less any credit already given, and optionally a `minimum` or a `percent_of_sales` in place of the lease's, for that month alone. One of 0 counts as given. |
@@ -262,9 +262,9 @@ digit after the point, but only JSON's readers do. If you read amounts from anot
   or a `backdate` that isn't `true` or `false`.
 - Which problem a refusal names, such as the earliest month with a wrong total.
 - That leaving off earlier accounts is refused only if it splits a refunded year, or leaves out a
-  month that the rest backdate.
+  month that the rest backdate. A total that no longer fits in 63 bits would be refused too.
 - The wording of refusals and the help, and the spelling of the JSON's field names and numbers.
-- The speed, and use from another project.
+- The speed, and use from another project, including what the sample above prints.
 
 Tests also compare every figure with a slow model that follows each passenger, in the library's
 result, the tables and the JSON.
