@@ -304,3 +304,68 @@ test "counts that add up to more than an Int holds don't wrap around to the tota
   expect airport.settle() fails :bad_total(:wrong_total(_, counted, 0))
     and counted == 2 * i128(most) + 2
 }
+
+// Returns the message that refuses the records.
+fn refusal_of(airport: Airport) -> Text {
+  _ = airport.settle() catch e { return "{e}" }
+  "accepted"
+}
+
+// Each step adds a problem that's named in place of all those before it.
+test "of the airport's problems, the first in the order of the checks is named" {
+  var airport = sample()
+  airport.kiosks[0].accounts.reverse()
+  expect refusal_of(airport).starts_with("kiosk hall: its accounts must be for consecutive months")
+  airport.kiosks[2].frontage.push("b")
+  expect refusal_of(airport) == `kiosk B: "b" isn't one of the places`
+  airport.kiosks[1].frontage = ["lounge"]
+  expect refusal_of(airport).starts_with("kiosk A: no route passes it")
+  airport.kiosks[1].lease.last_month = may
+  expect refusal_of(airport).starts_with("kiosk A: its last_month, 2026-05, is before")
+  airport.kiosks[1].frontage.push("a")
+  expect refusal_of(airport) == `kiosk A: "a" isn't one of the places`
+  airport.gates[1].routes = [Route { via: ["b"] }]
+  expect refusal_of(airport) == `gate B1: "b" isn't one of the places`
+  airport.gates[0].routes = [Route { via: [] }]
+  expect refusal_of(airport) == "gate A1: a route has no places"
+  airport.gates[0].detours = [Detour { from: june, routes: [Route { via: ["a"] }] }]
+  expect refusal_of(airport) == `gate A1: "a" isn't one of the places`
+  airport.total_passengers[june] = 7
+  expect refusal_of(airport).starts_with("the gates' counts for 2026-06 add up to 200")
+  airport.kiosks[2].name = "A"
+  expect refusal_of(airport) == "kiosk A is listed twice"
+  airport.gates[1].name = "A1"
+  expect refusal_of(airport) == "gate A1 is listed twice"
+}
+
+// The steps work in the same way. The second kiosk's problem waits for all of the first one's.
+test "of a kiosk's problems, the first in the order of the checks is named" {
+  april = YearMonth { year: 2026, month: 4 }
+  var airport = Airport { ..sample(), kiosks: [kiosk_at("A", 100), kiosk_at("B", 100)] }
+  airport.kiosks[1].accounts.reverse()
+  expect airport.settle() fails :bad_accounts("B", :not_consecutive(_, _))
+  for edit account in airport.kiosks[0].accounts { account.paid = 90_000_000_000_000_000 }
+  expect airport.settle() fails :total_too_large("A")
+  airport.kiosks[0].accounts[0].refunded = 1
+  expect airport.settle() fails :bad_accounts("A", :misplaced_refund(_))
+
+  for edit gate in airport.gates { gate.passengers[april] = 0 }
+  airport.kiosks[0].lease.first_month = april
+  airport.kiosks[0].lease.relief.months_to_start = 2
+  airport.kiosks[0].lease.relief.backdate = true
+  expect airport.settle() fails :bad_accounts("A", :backdated_without_account(_))
+  _ = airport.gates[1].passengers.swap_remove(june)
+  expect airport.settle() fails :bad_traffic("A", :no_count("B1", _))
+  airport.kiosks[0].lease.baseline = :year_starting(april)
+  expect airport.settle() fails :bad_accounts("A", :baseline_too_late(_, _))
+
+  airport.kiosks[0].lease.last_month = april
+  expect airport.settle() fails :bad_accounts("A", :after_last_month(_, _))
+  airport.kiosks[0].lease.first_month = YearMonth { year: 2026, month: 7 }
+  expect airport.settle() fails :bad_accounts("A", :first_month_too_late(_, _))
+  airport.kiosks[0].accounts.reverse()
+  expect airport.settle() fails :bad_accounts("A", :not_consecutive(_, _))
+  airport.kiosks[0].lease.first_month = none
+  airport.kiosks[0].lease.year_ends = 12
+  expect airport.settle() fails :bad_accounts("A", :years_without_first_month)
+}

@@ -60,7 +60,8 @@ for year_ends, refunded, first in itertools.product([None, *range(1, 13)], [0, 9
         assert sum(map(Decimal, amounts)) == statement[f"total_{name}"], (kiosk["lease"], billed)
 END
 
-# A caller can build every kind of record, read a statement, and tell one refusal from another.
+# A caller can build every kind of record, read a statement, ask the relief terms about its own
+# months, and tell one refusal from another.
 cat > caller.stet <<'END'
 import time { YearMonth }
 import airport/kiosk_relief { Account, Airport, Detour, Gate, Kiosk, Lease, ReliefTerms, Route }
@@ -104,6 +105,13 @@ fn main() {
   records.kiosks[0].accounts[0] = Account { month: may, sales: 2_000, paid: 0, percent_of_sales: 25 }
   Console.print("rent at its own rate {records.settle()[0].lines[0].settlement.rent}")
 
+  terms = records.kiosks[0].lease.relief
+  lows = [terms.standing(line.traffic), terms.standing(line.traffic)]
+  Console.print("relief {terms.months_in_relief(standings: lows, year_ends: Set.of([0]))}")
+  if terms.first_backdated_before(standings: lows, year_ends: Set(), first: 1) is some(at) {
+    Console.print("backdated to position {at}")
+  }
+
   records.gates[0].passengers.clear()
   _ = records.settle() catch e {
     if e is :bad_traffic(_, :no_count(name, month)) { Console.print("{name} lacks {month}") }
@@ -117,6 +125,8 @@ lost 60, credit 600.00
 final through 2026-05, credit 350.00
 backdated credit 600.00
 rent at its own rate 500.00
+relief [false, true]
+backdated to position 0
 A1 lacks 2026-05
 END
 
