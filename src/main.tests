@@ -73,8 +73,10 @@ test "--json prints the whole example, and nothing else" with scenarios {
 
 test "a file that can't be read exits with 2" with scenarios {
   with_tool(() => {
-    expect run_command("x")
-      == CommandResult { exit_code: 2, stderr: "kiosk-relief: \"x\": no such file or folder\n" }
+    expect run_command("missing.json") == CommandResult {
+      exit_code: 2,
+      stderr: "kiosk-relief: \"missing.json\": no such file or folder\n",
+    }
   })
 }
 
@@ -911,5 +913,107 @@ test "a month's own rate is for that month alone, even if it's 0" with scenarios
   with_tool(() => {
     expect run_command("--json", input: unusual_records)
       == CommandResult { stdout: "{json.pretty(expected)}\n" }
+  })
+}
+
+// Half of each gate's passengers pass the kiosk, and A1's pass it three times.
+const corner_books: Str = """
+  \{"places": ["hall", "court", "pier", "train"],
+  "gates": [
+    \{"name": "A1", "passengers": \{"2026-01": 1001, "2026-02": 401}, "routes": [
+      \{"share": 50, "via": ["hall", "court", "hall", "pier"]},
+      \{"share": 50, "via": ["train", "pier"]}]},
+    \{"name": "A2", "passengers": \{"2026-01": 599, "2026-02": 598}, "routes": [
+      \{"share": 50, "via": ["court"]},
+      \{"share": 50, "via": ["train"]}]}],
+  "kiosks": [\{"name": "Corner Books", "frontage": ["hall", "court"],
+    "lease": \{"minimum": "1000.01", "percent_of_sales": 10, "baseline": \{"agreed": 1000},
+      "relief": \{"threshold": 80, "months_to_start": 1, "months_to_stop": 1}},
+    "accounts": [
+      \{"month": "2026-01", "sales": "12000.05", "paid": 1200},
+      \{"month": "2026-02", "sales": 3000, "paid": "1000.01"}]}]}
+  """
+
+test "a passenger counts once, and halves of a passenger or a cent go up" with scenarios {
+  expected = """
+    Corner Books
+    month    traffic  baseline  lost  low  relief   minimum  of sales      rent      paid  credit   due
+    2026-01      800     1,000   200   no      no  1,000.01  1,200.01  1,200.01  1,200.00    0.00  0.01
+    2026-02      500     1,000   500  yes     yes    500.01    300.00    500.01  1,000.01  500.00  0.00
+    total                                                                                  500.00  0.01
+    """
+  with_tool(() => {
+    expect run_command("", input: corner_books) == CommandResult { stdout: "{expected}\n" }
+  })
+}
+
+test "a table replaces a name's control characters and marks, and the JSON doesn't" with scenarios {
+  renamed = edited(corner_books, "kiosks.0.name", `"Corner\u200f Books\u001b"`)
+  records = edited(renamed, "kiosks.0.accounts", "[]")
+  expected = """
+    Corner\u{fffd} Books\u{fffd}
+    month  traffic  baseline  lost  low  relief  minimum  of sales  rent  paid  credit   due
+    total                                                                         0.00  0.00
+    """
+  with_tool(() => {
+    expect run_command("", input: records) == CommandResult { stdout: "{expected}\n" }
+    printed = json.parse(run_command("--json", input: records).stdout)
+    expect printed.root().item(0).at("kiosk").text() == "Corner\u{200f} Books\u{1b}"
+  })
+}
+
+test "a missing count is refused, though the other gate has one" with scenarios {
+  records = edited(corner_books, "gates.1.passengers.2026-02", none)
+  with_tool(() => expect_refusal(records, "gate A2 has no passenger count for 2026-02"))
+}
+
+test "accounts out of order are named, though they also hide the kiosk's route" with scenarios {
+  detours = `[{"from": "2026-02", "routes": [{"via": ["lounge", "pier"]}]}]`
+  var records = edited(corner_books, "places", `["hall", "court", "pier", "train", "lounge"]`)
+  records = edited(records, "gates.0.detours", detours)
+  records = edited(records, "kiosks.0.frontage", `["lounge"]`)
+  records = edited(records, "kiosks.0.accounts.0.month", `"2026-02"`)
+  records = edited(records, "kiosks.0.accounts.1.month", `"2026-01"`)
+  with_tool(() => expect_refusal(records, "2026-01 follows 2026-02"))
+}
+
+test "a refund of a cent more than a short year's payments is refused" with scenarios {
+  records = edited(with_years(corner_books, 2), "kiosks.0.accounts.1.refunded", `"2200.02"`)
+  with_tool(() => expect_refusal(records, "only 2200.01 was paid"))
+}
+
+test "a backdated month with no account is named before a split refund" with scenarios {
+  records =
+    edited(with_years(backdated_months(4, 12), 12), "kiosks.0.accounts.8.refunded", "29456.8")
+  with_tool(() => expect_refusal(records, "backdated to 2026-03"))
+}
+
+test "backdating stops at the end of a year, which can still owe a refund back" with scenarios {
+  records = edited(with_years(backdated_months(1, 6), 3), "kiosks.0.accounts.2.refunded", "250")
+  expected = """
+    Pier A
+    month    traffic  baseline    lost  low  relief    minimum   of sales       rent       paid     credit     due
+    2026-01   80,000    80,000       0   no      no  10,000.00   8,640.00  10,000.00  10,000.00       0.00    0.00
+    2026-02   78,000    78,000       0   no      no  10,000.00   8,424.00  10,000.00  10,000.00       0.00    0.00
+    2026-03   28,500    95,000  66,500  yes      no  10,000.00   3,078.00  10,000.00  10,000.00       0.00    0.00
+    refund                                                                              -250.00
+    final                                            30,000.00  20,142.00  30,000.00  29,750.00       0.00  250.00
+    2026-04   30,000   100,000  70,000  yes     yes   3,000.00   3,240.00   3,240.00  10,000.00   6,760.00    0.00
+    2026-05   31,500   105,000  73,500  yes     yes   3,000.00   3,402.00   3,402.00  10,000.00   6,598.00    0.00
+    2026-06   35,400   118,000  82,600  yes     yes   3,000.00   3,823.20   3,823.20  10,000.00   6,176.80    0.00
+    open                                              9,000.00  10,465.20  10,465.20  30,000.00  19,534.80    0.00
+    total                                                                                        19,534.80  250.00
+    """
+  with_tool(() => {
+    expect run_command("", input: records) == CommandResult { stdout: "{expected}\n" }
+  })
+}
+
+test "leaving off a refunded year's last account takes the refund with it" with scenarios {
+  refunded = edited(year_example, "kiosks.0.accounts.11.refunded", "22536")
+  with_tool(() => {
+    rows = run_command("", input: edited(refunded, "kiosks.0.accounts.11", none)).stdout.lines()
+    expect rows[13].starts_with("open ")
+    expect rows[14].words().list() == ["total", "12,774.80", "0.00"]
   })
 }
