@@ -185,6 +185,23 @@ pub spec fn follows_terms(
       }
 }
 
+// A vendor only loses relief once passengers have been seen to come back, for long enough.
+pub proof fn relief_lasts_until_traffic_returns(
+  terms: Terms,
+  history: [Traffic],
+  year_ends: Set<Int>,
+) {
+  spec in_relief = terms.months_in_relief(history.map(each => terms.standing(each)), year_ends)
+  claim every last in 1..history.size {
+    if in_relief[last - 1] and not in_relief[last] {
+      terms.months_to_stop <= last + 1 and every at in last + 1 - terms.months_to_stop..last + 1 {
+        history[at].baseline > 0
+          and history[at].actual * whole >= history[at].baseline * terms.threshold.units
+      }
+    }
+  }
+}
+
 // Before any backdating, whether a month has relief doesn't depend on the months after it.
 pub proof fn later_months_change_nothing(terms: Terms, standings: [Standing], kept: Size) {
   require kept <= standings.size

@@ -1,29 +1,6 @@
 // Settles a kiosk's accounts, from its traffic, its months of relief and their prices.
 part of kiosk
 
-fn Lease.months_in_relief(self, history: [Traffic], year_ends: Set<Int>) -> List<Bool> {
-  spec standings = history.map(traffic => @relief.standing(traffic))
-  spec in_force = @relief.months_in_force(standings)
-
-  claim result.size == history.size and every at in 0..history.size {
-    relief.follows_terms(@relief, standings, in_force, at)
-      and result[at] == (in_force[at] or relief.is_backdated(@relief, in_force, year_ends, at))
-  }
-
-  // A vendor only loses relief once passengers have been seen to come back, for long enough.
-  claim every last in 1..history.size {
-    if result[last - 1] and not result[last] {
-      @relief.months_to_stop <= last + 1
-        and every at in last + 1 - @relief.months_to_stop..last + 1 {
-          history[at].baseline > 0
-            and history[at].actual * whole >= history[at].baseline * @relief.threshold.units
-        }
-    }
-  }
-
-  @relief.months_in_relief(history.map(traffic => @relief.standing(traffic)), year_ends)
-}
-
 // Says that a month with an account completes a run, which backdates the month before the first
 // account.
 pub spec fn omits_backdated_month(kiosk: Kiosk, gates: [Gate]) -> Bool {
@@ -72,10 +49,11 @@ internal fn Kiosk.settle(self, gates: [Gate]) -> List<Line> {
 
   // Relief follows the runs in all of the lease's months, and the lines are for the last of those.
   claim if succeeds {
-    history = @traffic_history(gates)
-    relieved = @lease.months_in_relief(history, @lease.year_ends_in(@lease_months()))
-    history.size >= result.size and every at, line in result {
-      position = history.size - result.size + at
+    terms = @lease.relief
+    standings = @traffic_history(gates).map(each => terms.standing(each))
+    relieved = terms.months_in_relief(standings, @lease.year_ends_in(@lease_months()))
+    standings.size >= result.size and every at, line in result {
+      position = standings.size - result.size + at
       line.month == @lease_months()[position] and line.in_relief == relieved[position]
     }
   }
@@ -134,24 +112,20 @@ internal fn Kiosk.settle(self, gates: [Gate]) -> List<Line> {
     months[months.size - @accounts.size + at] == account.month
   }
 
+  terms = @lease.relief
   traffic = @traffic_history(gates)
+  standings = traffic.map(each => terms.standing(each))
   year_ends = @lease.year_ends_in(months)
   months_before = traffic.size - @accounts.size
 
   // With no line, the month's credit would never reach the vendor.
-  standings = traffic.map(each => @lease.relief.standing(each))
-  if @lease.relief.first_backdated_before(standings, year_ends, months_before) is some(month) {
+  if terms.first_backdated_before(standings, year_ends, months_before) is some(month) {
     fail Problem.backdated_without_account(months[month])
   }
 
-  in_relief = @lease.months_in_relief(traffic, year_ends)
+  in_relief = terms.months_in_relief(standings, year_ends)
   List.filled_by(@accounts.size, at => {
     month = months_before + at
-    @lease.line_for(
-      @accounts[at],
-      traffic[month],
-      @lease.relief.is_low(traffic[month]),
-      in_relief[month],
-    )
+    @lease.line_for(@accounts[at], traffic[month], terms.is_low(traffic[month]), in_relief[month])
   })
 }
