@@ -37,10 +37,10 @@ test "a run that's longer than the records never completes" {
   expect timeline("L...", start: 1, stop: Int.max_value()) == "RRRR"
 }
 
-// The same with `backdate`, where `year_ends` has the positions of the months that end a year.
-fn backdated(months: Str, start: MonthCount, stop: MonthCount, year_ends: [Int] = []) -> Text {
+// The same with `backdate`, where the months at the positions `ends_at` each end a lease year.
+fn backdated(months: Str, start: MonthCount, stop: MonthCount, ends_at: [Int] = []) -> Text {
   terms = Terms { threshold: 80, months_to_start: start, months_to_stop: stop, backdate: true }
-  in_relief = terms.months_in_relief(months.bytes.map(standing_of), Set.of(year_ends))
+  in_relief = terms.months_in_relief(months.bytes.map(standing_of), Set.of(ends_at))
   in_relief.map(is_on => if is_on { "R" } else { "." }).join("")
 }
 
@@ -60,11 +60,11 @@ test "a run that's broken or still too short isn't backdated" {
 }
 
 test "a run counts across a year end, but isn't backdated across one" {
-  expect backdated(".LLLL", start: 3, stop: 2, year_ends: [0]) == ".RRRR"
-  expect backdated(".LLLL", start: 3, stop: 2, year_ends: [1]) == "..RRR"
-  expect backdated(".LLLL", start: 3, stop: 2, year_ends: [2]) == "...RR"
-  expect backdated(".LLLL", start: 3, stop: 2, year_ends: [3]) == ".RRRR"
-  expect backdated("L".repeat(16), start: 16, stop: 2, year_ends: [1, 13]) == "..............RR"
+  expect backdated(".LLLL", start: 3, stop: 2, ends_at: [0]) == ".RRRR"
+  expect backdated(".LLLL", start: 3, stop: 2, ends_at: [1]) == "..RRR"
+  expect backdated(".LLLL", start: 3, stop: 2, ends_at: [2]) == "...RR"
+  expect backdated(".LLLL", start: 3, stop: 2, ends_at: [3]) == ".RRRR"
+  expect backdated("L".repeat(16), start: 16, stop: 2, ends_at: [1, 13]) == "..............RR"
 }
 
 test "traffic is low only below the threshold" {

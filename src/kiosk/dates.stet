@@ -32,7 +32,7 @@ fn Kiosk.lease_months(self) -> List<YearMonth> {
 }
 
 // Returns the positions of those of `months` that end a lease year.
-fn Lease.year_ends_in(self, months: [YearMonth]) -> Set<Int> {
+fn Lease.year_end_positions(self, months: [YearMonth]) -> Set<Int> {
   claim every at, month in months { result.has(at) == (@year_ends == month.month) }
 
   var positions = Set<Int>()

@@ -104,9 +104,9 @@ proof fn first_accounts_are_accepted(kiosk: Kiosk, gates: [Gate], kept: Size) {
   relief.later_months_undo_no_backdating(
     terms,
     standings,
-    kiosk.lease.year_ends_in(kiosk.lease_months()),
+    kiosk.lease.year_end_positions(kiosk.lease_months()),
     start.size,
-    kiosk.lease.year_ends_in(earlier.lease_months()),
+    kiosk.lease.year_end_positions(earlier.lease_months()),
     start.size - kept - 1,
   )
   prove not omits_backdated_month(kiosk, gates)
@@ -140,13 +140,13 @@ pub proof fn later_accounts_only_backdate(kiosk: Kiosk, gates: [Gate], kept: Siz
 
     spec terms = kiosk.lease.relief
     spec standings = history.map(traffic => terms.standing(traffic))
-    spec year_ends = kiosk.lease.year_ends_in(kiosk.lease_months())
+    spec year_end_positions = kiosk.lease.year_end_positions(kiosk.lease_months())
     relief.later_months_only_backdate(
       terms,
       standings,
-      year_ends,
+      year_end_positions,
       start.size,
-      kiosk.lease.year_ends_in(earlier.lease_months()),
+      kiosk.lease.year_end_positions(earlier.lease_months()),
     )
     prove start.map(traffic => terms.standing(traffic)) == standings[..start.size]
     prove every at, line in earlier.settle(gates) {
@@ -160,7 +160,7 @@ pub proof fn later_accounts_only_backdate(kiosk: Kiosk, gates: [Gate], kept: Siz
           lines[later].is_low and kiosk.lease.year_ends != lines[later].month.month
         }
       } by {
-        prove standings[skipped + later] == :low and not year_ends.has(skipped + later)
+        prove standings[skipped + later] == :low and not year_end_positions.has(skipped + later)
         prove lines[later].month == kiosk.lease_months()[skipped + later]
         prove lines[later].traffic == history[skipped + later]
       }

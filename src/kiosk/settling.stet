@@ -9,7 +9,7 @@ pub spec fn omits_backdated_month(kiosk: Kiosk, gates: [Gate]) -> Bool {
     and relief.is_backdated(
       terms,
       terms.months_in_force(history.map(traffic => terms.standing(traffic))),
-      kiosk.lease.year_ends_in(kiosk.lease_months()),
+      kiosk.lease.year_end_positions(kiosk.lease_months()),
       history.size - kiosk.accounts.size - 1,
     )
 }
@@ -51,7 +51,7 @@ internal fn Kiosk.settle(self, gates: [Gate]) -> List<Line> {
   claim if succeeds {
     terms = @lease.relief
     standings = @traffic_history(gates).map(each => terms.standing(each))
-    relieved = terms.months_in_relief(standings, @lease.year_ends_in(@lease_months()))
+    relieved = terms.months_in_relief(standings, @lease.year_end_positions(@lease_months()))
     standings.size >= result.size and every at, line in result {
       position = standings.size - result.size + at
       line.month == @lease_months()[position] and line.in_relief == relieved[position]
@@ -65,9 +65,9 @@ internal fn Kiosk.settle(self, gates: [Gate]) -> List<Line> {
     in_force = terms.months_in_force(@traffic_history(gates).map(each => terms.standing(each)))
     every last in 1..months.size {
       if in_force[last] and not in_force[last - 1] and months[last] >= @accounts[0].month {
-        every month in max(last + 1 - terms.months_to_start, 0)..last {
-          if every at in month..last { @lease.year_ends != months[at].month } {
-            result.any(line => line.month == months[month] and line.in_relief)
+        every earlier in max(last + 1 - terms.months_to_start, 0)..last {
+          if every at in earlier..last { @lease.year_ends != months[at].month } {
+            result.any(line => line.month == months[earlier] and line.in_relief)
           }
         }
       }
@@ -115,17 +115,18 @@ internal fn Kiosk.settle(self, gates: [Gate]) -> List<Line> {
   terms = @lease.relief
   traffic = @traffic_history(gates)
   standings = traffic.map(each => terms.standing(each))
-  year_ends = @lease.year_ends_in(months)
-  months_before = traffic.size - @accounts.size
+  year_end_positions = @lease.year_end_positions(months)
+  skipped = traffic.size - @accounts.size  // how many of the lease's months have no account
 
   // With no line, the month's credit would never reach the vendor.
-  if terms.first_backdated_before(standings, year_ends, months_before) is some(month) {
-    fail Problem.backdated_without_account(months[month])
+  if terms.first_backdated_before(standings, year_end_positions, skipped) is some(position) {
+    fail Problem.backdated_without_account(months[position])
   }
 
-  in_relief = terms.months_in_relief(standings, year_ends)
+  in_relief = terms.months_in_relief(standings, year_end_positions)
   List.filled_by(@accounts.size, at => {
-    month = months_before + at
-    @lease.line_for(@accounts[at], traffic[month], terms.is_low(traffic[month]), in_relief[month])
+    position = skipped + at
+    is_low = terms.is_low(traffic[position])
+    @lease.line_for(@accounts[at], traffic[position], is_low, in_relief[position])
   })
 }
