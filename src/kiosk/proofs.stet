@@ -1,6 +1,52 @@
 // Proves how a kiosk's lines change, and how they don't, when its accounts or its terms do.
 part of kiosk
 
+// Traffic depends only on the frontage, the baseline and which months the lease covers.
+proof fn history_is_unchanged(kiosk: Kiosk, changed: Kiosk, gates: [Gate]) {
+  require are_distinct(gates.map(gate => gate.name))
+  require changed.frontage == kiosk.frontage and changed.lease.baseline == kiosk.lease.baseline
+  require changed.lease_span() == kiosk.lease_span()
+  require kiosk.traffic_history(gates) succeeds
+
+  claim changed.lease_months() == kiosk.lease_months()
+  claim changed.traffic_history(gates) == kiosk.traffic_history(gates)
+
+  prove changed.lease_months() == kiosk.lease_months()
+  prove every at, traffic in changed.traffic_history(gates) {
+    traffic == kiosk.traffic_history(gates)[at]
+  }
+}
+
+// Without its later accounts, a kiosk has the first of the same months, traffic and standings.
+proof fn history_is_cut_short(kiosk: Kiosk, gates: [Gate], kept: Size) {
+  require are_distinct(gates.map(gate => gate.name))
+  require 0 < kept <= kiosk.accounts.size and kiosk.settle(gates) succeeds
+
+  spec earlier = Kiosk { ..kiosk, accounts: kiosk.accounts[..kept] }
+  spec terms = kiosk.lease.relief
+  claim earlier.traffic_history(gates) returns start
+    and kiosk.traffic_history(gates) returns history
+    and start.size == history.size - kiosk.accounts.size + kept
+    and every at, month in earlier.lease_months() { month == kiosk.lease_months()[at] }
+    and every at, traffic in start { traffic == history[at] }
+    and start.map(traffic => terms.standing(traffic))
+      == history.map(traffic => terms.standing(traffic))[..start.size]
+
+  prove every at, account in kiosk.accounts {
+    kiosk.accounts[0].month.months_until(account.month) == at
+  }
+
+  prove every month: YearMonth {
+    if is_lease_month(earlier, month) { is_lease_month(kiosk, month) }
+  }
+
+  prove earlier.traffic_history(gates) succeeds and kiosk.traffic_history(gates) succeeds
+  spec all_traffic = kiosk.traffic_history(gates)
+  prove earlier.traffic_history(gates).size == all_traffic.size - kiosk.accounts.size + kept
+  prove every at, month in earlier.lease_months() { month == kiosk.lease_months()[at] }
+  prove every at, traffic in earlier.traffic_history(gates) { traffic == all_traffic[at] }
+}
+
 // If the lease gives its first month, a kiosk's later accounts can be settled without the earlier
 // ones, and get the same lines. They're refused only if they backdate a month that was left off.
 pub proof fn earlier_accounts_change_nothing(kiosk: Kiosk, gates: [Gate], left_off: Size) {
@@ -15,11 +61,7 @@ pub proof fn earlier_accounts_change_nothing(kiosk: Kiosk, gates: [Gate], left_o
   if kiosk.settle(gates) returns lines
       and left_off < kiosk.accounts.size
       and not omits_backdated_month(later, gates) {
-    prove later.lease_months() == kiosk.lease_months()
-    prove every at, traffic in later.traffic_history(gates) {
-      traffic == kiosk.traffic_history(gates)[at]
-    }
-
+    history_is_unchanged(kiosk, later, gates)
     prove every at, line in later.settle(gates) { line == lines[left_off + at] } by {
       spec other = lines[left_off + at]
       prove line.traffic == other.traffic
@@ -49,12 +91,7 @@ pub proof fn own_terms_fix_the_price(
   }
 
   if kiosk.settle(gates) returns lines and amended.settle(gates) returns repriced {
-    prove amended.lease_months() == kiosk.lease_months()
-    prove every at, traffic in amended.traffic_history(gates) {
-      traffic == kiosk.traffic_history(gates)[at]
-    }
-
-    prove amended.traffic_history(gates) == kiosk.traffic_history(gates)
+    history_is_unchanged(kiosk, amended, gates)
     prove every at, account in kiosk.accounts {
       if account.minimum is not none and account.percent_of_sales is not none {
         repriced[at] == lines[at]
@@ -83,27 +120,12 @@ proof fn first_accounts_are_accepted(kiosk: Kiosk, gates: [Gate], kept: Size) {
   spec earlier = Kiosk { ..kiosk, accounts: kiosk.accounts[..kept] }
   claim earlier.settle(gates) succeeds
 
-  prove every at, account in kiosk.accounts {
-    kiosk.accounts[0].month.months_until(account.month) == at
-  }
-
-  prove every month: YearMonth {
-    if is_lease_month(earlier, month) { is_lease_month(kiosk, month) }
-  }
-
-  prove earlier.traffic_history(gates) succeeds and kiosk.traffic_history(gates) succeeds
-  spec history = kiosk.traffic_history(gates)
-  spec start = earlier.traffic_history(gates)
-  prove start.size == history.size - kiosk.accounts.size + kept
-  prove every at, month in earlier.lease_months() { month == kiosk.lease_months()[at] }
-  prove every at, traffic in start { traffic == history[at] }
-
+  history_is_cut_short(kiosk, gates, kept)
   spec terms = kiosk.lease.relief
-  spec standings = history.map(traffic => terms.standing(traffic))
-  prove start.map(traffic => terms.standing(traffic)) == standings[..start.size]
+  spec start = earlier.traffic_history(gates)
   relief.later_months_undo_no_backdating(
     terms,
-    standings,
+    kiosk.traffic_history(gates).map(traffic => terms.standing(traffic)),
     kiosk.lease.year_end_positions(kiosk.lease_months()),
     start.size,
     kiosk.lease.year_end_positions(earlier.lease_months()),
@@ -130,14 +152,8 @@ pub proof fn later_accounts_only_backdate(kiosk: Kiosk, gates: [Gate], kept: Siz
 
   if kiosk.settle(gates) returns lines and kept > 0 {
     first_accounts_are_accepted(kiosk, gates, kept)
-    prove earlier.settle(gates) succeeds
-    prove earlier.traffic_history(gates) succeeds and kiosk.traffic_history(gates) succeeds
+    history_is_cut_short(kiosk, gates, kept)
     spec history = kiosk.traffic_history(gates)
-    spec start = earlier.traffic_history(gates)
-    prove start.size == history.size - kiosk.accounts.size + kept
-    prove every at, month in earlier.lease_months() { month == kiosk.lease_months()[at] }
-    prove every at, traffic in start { traffic == history[at] }
-
     spec terms = kiosk.lease.relief
     spec standings = history.map(traffic => terms.standing(traffic))
     spec year_end_positions = kiosk.lease.year_end_positions(kiosk.lease_months())
@@ -145,10 +161,9 @@ pub proof fn later_accounts_only_backdate(kiosk: Kiosk, gates: [Gate], kept: Siz
       terms,
       standings,
       year_end_positions,
-      start.size,
+      earlier.traffic_history(gates).size,
       kiosk.lease.year_end_positions(earlier.lease_months()),
     )
-    prove start.map(traffic => terms.standing(traffic)) == standings[..start.size]
     prove every at, line in earlier.settle(gates) {
       if line.in_relief != lines[at].in_relief {
         lines[at].in_relief and may_be_backdated(kiosk.lease, lines[at..kept])
@@ -193,12 +208,7 @@ pub proof fn backdating_never_raises_rent(kiosk: Kiosk, gates: [Gate]) {
 
   if kiosk.settle(gates) succeeds {
     prove plain.settle(gates) succeeds
-    prove plain.lease_months() == kiosk.lease_months()
-    prove every at, traffic in plain.traffic_history(gates) {
-      traffic == kiosk.traffic_history(gates)[at]
-    }
-
-    prove plain.traffic_history(gates) == kiosk.traffic_history(gates)
+    history_is_unchanged(kiosk, plain, gates)
     prove every at, line in kiosk.settle(gates) {
       other = plain.settle(gates)[at]
       line.traffic == other.traffic
