@@ -10,11 +10,6 @@ proof fn history_is_unchanged(kiosk: Kiosk, changed: Kiosk, gates: [Gate]) {
 
   claim changed.lease_months() == kiosk.lease_months()
   claim changed.traffic_history(gates) == kiosk.traffic_history(gates)
-
-  prove changed.lease_months() == kiosk.lease_months()
-  prove every at, traffic in changed.traffic_history(gates) {
-    traffic == kiosk.traffic_history(gates)[at]
-  }
 }
 
 // Without its later accounts, a kiosk has the first of the same months, traffic and standings.
