@@ -80,21 +80,47 @@ spec fn can_be_settled(tenant: Kiosk, gates: [Gate]) -> Bool {
     }
 }
 
+// Listing a gate again would count its passengers twice, and listing a kiosk again would credit it
+// twice.
+spec fn has_distinct_names(airport: Airport) -> Bool {
+  are_distinct(airport.gates.map(gate => gate.name))
+    and are_distinct(airport.kiosks.map(tenant => tenant.name))
+}
+
 spec fn agrees_with_totals(airport: Airport) -> Bool {
   every month, published in airport.total_passengers { adds_up(airport.gates, month, published) }
 }
 
-// Says that no record is missing, contradictory or too large. Listing a gate again would count its
-// passengers twice, and listing a kiosk again would credit it twice.
+// Says that no record is missing, contradictory or too large.
 pub spec fn is_sound(airport: Airport) -> Bool {
-  are_distinct(airport.gates.map(gate => gate.name))
-    and are_distinct(airport.kiosks.map(tenant => tenant.name))
+  has_distinct_names(airport)
     and agrees_with_totals(airport)
     and has_sound_places(airport)
+    and every tenant in airport.kiosks { is_on_a_route(tenant, airport.gates) }
     and every tenant in airport.kiosks { can_be_settled(tenant, airport.gates) }
 }
 
-// Returns a statement for each kiosk, in order.
+// Returns a statement for each kiosk, in order. Otherwise it fails with the first problem that
+// these steps find, each of which goes through all of its gates, months or kiosks before the next
+// begins:
+//
+// 1. `check_names`: a gate that's listed twice, and then a kiosk.
+// 2. `check_totals`: in each month that has a total, a missing count, and then a wrong sum.
+// 3. `check_routes`: for each gate, an unknown place on a route, and then a route with no places.
+// 4. For each kiosk:
+//    a. `check_frontage`: an unknown place.
+//    b. `check_on_a_route`: no route passes it. If it also has a problem in 5a, that's named.
+// 5. `statement_for`, for each kiosk:
+//    a. `Kiosk.problem_with_dates`: `year_ends` with no `first_month`, accounts that aren't
+//       consecutive, an account before `first_month`, and then one after `last_month`.
+//    b. `Kiosk.traffic_history`: in each month of the lease, a baseline year that isn't over, and
+//       then a missing count or too many passengers, first in the baseline and then in the month.
+//    c. `Kiosk.settle`: a backdated month with no account.
+//    d. `lease_year.settle`: in each year, a misplaced refund, a sum that's too large, and then a
+//       refund above the year's payments. With no years, any refund is misplaced.
+//    e. A total credit or a total due that's too large.
+//
+// A record that's wrong by itself, such as a negative count, never gets here. Its type refuses it.
 pub fn Airport.settle(self) -> List<Statement> fails Problem {
   claim succeeds == is_sound(self)
   claim if succeeds {
@@ -107,17 +133,31 @@ pub fn Airport.settle(self) -> List<Statement> fails Problem {
     }
   }
 
+  @check_names()
+  @check_totals()
+
+  known = Set.of(@places)
+  for gate in @gates { check_routes(gate, known) }
+  for tenant in @kiosks {
+    check_frontage(tenant, known)
+    check_on_a_route(tenant, @gates)
+  }
+
+  // The proof is much quicker with this step.
+  prove has_sound_places(self)
+  @kiosks.map(tenant => statement_for(tenant, @gates))
+}
+
+fn Airport.check_names(self) {
+  claim succeeds == has_distinct_names(self)
+
   if first_repeated(@gates.map(gate => gate.name)) is some(name) {
     fail Problem.repeated_gate(name)
   }
 
-  if first_repeated(@kiosks.map(each => each.name)) is some(name) {
+  if first_repeated(@kiosks.map(tenant => tenant.name)) is some(name) {
     fail Problem.repeated_kiosk(name)
   }
-
-  @check_totals()
-  @check_places()
-  @kiosks.map(each => statement_for(each, @gates))
 }
 
 // Returns the first name that repeats an earlier one, as it was written.
@@ -158,17 +198,13 @@ spec fn has_empty_route(gate: Gate) -> Bool {
     or gate.detours.any(detour => detour.routes.any(route => route.via.is_empty()))
 }
 
-// Says that every route has places, that none is misspelled, and that each kiosk is on a route.
+// Says that every route has places, and that no place on a route or a frontage is misspelled.
 spec fn has_sound_places(airport: Airport) -> Bool {
   every gate in airport.gates {
     not has_empty_route(gate) and every place: Text {
       if goes_through(gate, place) { airport.places.has(place) }
     }
-  }
-    and every tenant in airport.kiosks {
-      tenant.frontage.all(place => airport.places.has(place))
-        and is_on_a_route(tenant, airport.gates)
-    }
+  } and every tenant in airport.kiosks { tenant.frontage.all(place => airport.places.has(place)) }
 }
 
 fn check_routes(gate: Gate, known: Set<Text>) {
@@ -186,24 +222,26 @@ fn check_routes(gate: Gate, known: Set<Text>) {
   if routes.any(route => route.via.is_empty()) { fail Problem.empty_route(gate.name) }
 }
 
-fn Airport.check_places(self) {
-  claim succeeds == has_sound_places(self)
+fn check_frontage(tenant: Kiosk, known: Set<Text>) {
+  claim succeeds == tenant.frontage.all(place => known.has(place))
 
-  known = Set.of(@places)
-  for gate in @gates { check_routes(gate, known) }
-
-  for each in @kiosks {
-    for place in each.frontage {
-      if not known.has(place) { fail Problem.unknown_frontage(each.name, place) }
-    }
-
-    // Its gates were probably left out, and it would seem to have lost every passenger.
-    if not each.has_route(@gates) {
-      // Months that are out of order can hide the detour that passes it, so name those first.
-      each.check_order() catch e { fail Problem.bad_accounts(each.name, e) }
-      fail Problem.on_no_route(each.name)
-    }
+  if tenant.frontage.first_where(place => not known.has(place)) is some(place) {
+    fail Problem.unknown_frontage(tenant.name, place)
   }
+}
+
+// A kiosk that no route passes would seem to have lost every passenger.
+fn check_on_a_route(tenant: Kiosk, gates: [Gate]) {
+  claim succeeds == is_on_a_route(tenant, gates)
+
+  if not tenant.has_route(gates) { fail why_on_no_route(tenant) }
+}
+
+// A detour only counts in the months that a kiosk's dates cover, so wrong dates can hide one. If
+// they're right, the kiosk's gates were probably left out.
+fn why_on_no_route(tenant: Kiosk) -> Problem {
+  problem = tenant.problem_with_dates() else return :on_no_route(tenant.name)
+  :bad_accounts(tenant.name, problem)
 }
 
 fn statement_for(tenant: Kiosk, gates: [Gate]) -> Statement {

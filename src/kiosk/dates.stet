@@ -43,29 +43,31 @@ fn Lease.year_end_positions(self, months: [YearMonth]) -> Set<Int> {
   positions
 }
 
-// Checks that the accounts are for consecutive months, and are neither before the lease nor after
-// it.
-internal fn Kiosk.check_order(self) {
+// Returns the first thing that's wrong with the kiosk's dates: lease years with no first month,
+// accounts that aren't for consecutive months, or an account before the lease or after it.
+internal fn Kiosk.problem_with_dates(self) -> Problem? {
   // Without a first month, accounts that begin midyear would pass for a short first year.
   if @lease.year_ends is not none and @lease.first_month is none {
-    fail Problem.years_without_first_month
+    return Problem.years_without_first_month
   }
 
   for at in 1..@accounts.size {
     previous = @accounts[at - 1].month
     next = @accounts[at].month
-    if previous.months_until(next) != 1 { fail Problem.not_consecutive(previous, next) }
+    if previous.months_until(next) != 1 { return Problem.not_consecutive(previous, next) }
   }
 
   if @lease.first_month is some(first)
       and @accounts.first() is some(account)
       and first > account.month {
-    fail Problem.first_month_too_late(first, account.month)
+    return Problem.first_month_too_late(first, account.month)
   }
 
   if @lease.last_month is some(last)
       and @accounts.last() is some(account)
       and last < account.month {
-    fail Problem.after_last_month(last, account.month)
+    return Problem.after_last_month(last, account.month)
   }
+
+  none
 }

@@ -103,7 +103,7 @@ internal fn Kiosk.settle(self, gates: [Gate]) -> List<Line> {
     }
   }
 
-  @check_order()
+  if @problem_with_dates() is some(problem) { fail problem }
 
   months = @lease_months()
   prove every at, account in @accounts { @accounts[0].month.months_until(account.month) == at }
@@ -124,9 +124,17 @@ internal fn Kiosk.settle(self, gates: [Gate]) -> List<Line> {
   }
 
   in_relief = terms.months_in_relief(standings, year_end_positions)
-  List.filled_by(@accounts.size, at => {
+  lines = List.filled_by(@accounts.size, at => {
     position = skipped + at
     is_low = terms.is_low(traffic[position])
     @lease.line_for(@accounts[at], traffic[position], is_low, in_relief[position])
   })
+
+  // This gives the prover each backdated month's line, which otherwise takes it a long search.
+  prove every position in skipped..months.size {
+    line = lines[position - skipped]
+    line.month == months[position] and line.in_relief == in_relief[position]
+  }
+
+  lines
 }
