@@ -1,9 +1,12 @@
 // These tests run the real main on a simulated machine.
 import server/scenarios { CommandResult, run_command, start_command }
+import ./samples {
+  accounts_of, backdate_path, backdated_example, backdated_example_between,
+  backdated_example_statement, corner_books, edited, example, example_from_march, example_statement,
+  example_totals, example_with, example_with_backdate, first_kiosk, first_kiosk_as, shut_twice,
+  unusual_records, with_accounts, with_years, year_example, year_example_statement,
+}
 import ./units
-
-const example: Str = embed "../examples/pier-closure.json"
-const example_statement: Str = embed "../examples/pier-closure.txt"
 
 fn with_tool(scene: fn()) {
   scenarios.run(main, autostart: false, files: [("in", example)], scene)
@@ -156,21 +159,6 @@ test "bad records exit with 1, say what's wrong, and print no statement" with sc
   )
 }
 
-fn example_with(path: Str, value: Str?) -> Text { edited(example, path, value) }
-
-// Returns `records` with the value at `path` replaced, or left out if `value` is none.
-fn edited(records: Str, path: Str, value: Str?) -> Text {
-  var tree = json.Tree.read_json(records) else panic("the records are JSON")
-  steps = path.split('.').list()
-  if value is some(text) {
-    expect tree.put_at(steps, json.Tree.read_json(text) else panic("the value is JSON"))
-  } else {
-    expect tree.remove_at(steps) is not none
-  }
-
-  tree.json()
-}
-
 // A default for any of these would turn a gap in the records into a wrong bill.
 const required_fields: List<Text> = [
   "places", "gates", "kiosks",
@@ -273,7 +261,7 @@ test "a bad count's month, or an unknown field, is named without its control cod
 }
 
 test "a kiosk that's listed twice is named, without its control codes" with scenarios {
-  tenant = json.parse(example.replace("Coffee", `\u001b[2J`)).at("kiosks").item(0).json()
+  tenant = first_kiosk(example.replace("Coffee", `\u001b[2J`))
   with_tool(() => {
     outcome = run_command("", input: example_with("kiosks", "[{tenant},{tenant}]"))
     expect outcome.exit_code == 1 and outcome.stdout == ""
@@ -287,11 +275,6 @@ test "a kiosk's name can't send control codes to the terminal" with scenarios {
     expect outcome.exit_code == 0 and not outcome.stdout.contains("\u{1b}")
   })
 }
-
-const example_totals: Str = """
-  \{"2026-01": 80000, "2026-02": 80000, "2026-03": 80000,
-  "2026-04": 80000, "2026-05": 80000, "2026-06": 81000}
-  """
 
 test "a gate that's left out is caught by the airport's totals" with scenarios {
   complete = example_with("total_passengers", example_totals)
@@ -307,11 +290,6 @@ test "a gate that's left out is caught by the airport's totals" with scenarios {
     expect_refusal(edited(complete, "total_passengers.2026-02", "-1"), "can't be negative")
     expect run_command("", input: complete) == CommandResult { stdout: example_statement }
   })
-}
-
-// Returns the example with its accounts from March only.
-fn example_from_march() -> Text {
-  edited(example_with("kiosks.0.accounts.0", none), "kiosks.0.accounts.0", none)
 }
 
 test "accounts that begin during a closure get relief from the lease's first month" with scenarios {
@@ -330,31 +308,6 @@ test "a lease with no first month begins with its first account" with scenarios 
     expect total.words().list() == ["total", "3,240.00", "460.00"]
   })
 }
-
-// The pier was also shut in April, May and August of its baseline year.
-const shut_twice: Str = """
-  \{"places": ["hall", "pier A"],
-  "gates": [\{"name": "A1", "routes": [\{"via": ["hall", "pier A"]}], "passengers": \{
-    "2025-01": 50000, "2025-02": 50000, "2025-03": 50000, "2025-04": 0, "2025-05": 0,
-    "2025-06": 50000, "2025-07": 50000, "2025-08": 0, "2025-09": 50000, "2025-10": 50000,
-    "2025-11": 50000, "2025-12": 50000,
-    "2026-01": 50000, "2026-02": 0, "2026-03": 0, "2026-04": 0, "2026-05": 0,
-    "2026-06": 0, "2026-07": 50000, "2026-08": 50000, "2026-09": 45000, "2026-10": 45000}}],
-  "kiosks": [\{"name": "Pier A Coffee", "frontage": ["pier A"],
-    "lease": \{"minimum": 9000, "percent_of_sales": 12, "baseline": \{"year_starting": "2025-01"},
-      "relief": \{"threshold": 80, "months_to_start": 2, "months_to_stop": 2}},
-    "accounts": [
-      \{"month": "2026-01", "sales": 50000, "paid": 9000},
-      \{"month": "2026-02", "sales": 0, "paid": 9000},
-      \{"month": "2026-03", "sales": 0, "paid": 9000},
-      \{"month": "2026-04", "sales": 0, "paid": 9000},
-      \{"month": "2026-05", "sales": 0, "paid": 9000},
-      \{"month": "2026-06", "sales": 0, "paid": 9000},
-      \{"month": "2026-07", "sales": 50000, "paid": 9000},
-      \{"month": "2026-08", "sales": 50000, "paid": 9000},
-      \{"month": "2026-09", "sales": 45000, "paid": 9000},
-      \{"month": "2026-10", "sales": 45000, "paid": 9000}]}]}
-  """
 
 const shut_twice_statement: Str = """
   Pier A Coffee
@@ -400,7 +353,7 @@ test "a kiosk is settled though a detour keeps everyone away throughout" with sc
     ["01", "02", "03"].map(month => `{"month": "2026-` + month + `", "sales": 2500, "paid": 9000}`)
   var records = example_with("gates.0", none)
   records = edited(records, "gates.0.detours", detours)
-  records = edited(records, "kiosks.0.accounts", "[{accounts.join(",")}]")
+  records = with_accounts(records, accounts)
   expected = """
     Pier A Coffee
     month    traffic  baseline    lost  low  relief   minimum  of sales      rent      paid     credit   due
@@ -415,8 +368,8 @@ test "a kiosk is settled though a detour keeps everyone away throughout" with sc
 }
 
 test "a kiosk or a gate that's listed again in another spelling is refused" with scenarios {
-  tenant = json.parse(example).at("kiosks").item(0).json()
-  respelled = edited(tenant, "name", `"pier a coffee "`)
+  tenant = first_kiosk(example)
+  respelled = first_kiosk_as(example, "pier a coffee ")
   with_tool(() => {
     expect_refusal(
       example_with("kiosks", "[{tenant},{respelled}]"),
@@ -425,9 +378,6 @@ test "a kiosk or a gate that's listed again in another spelling is refused" with
     expect_refusal(example_with("gates.1.name", `" a1"`), "gate  a1 is listed twice")
   })
 }
-
-const year_example: Str = embed "../examples/year-end.json"
-const year_example_statement: Str = embed "../examples/year-end.txt"
 
 test "a year with a closure is credited more than its months are" with scenarios {
   with_tool(() => {
@@ -475,16 +425,10 @@ test "a seasonal kiosk gets back what it overpaid in an ordinary year" with scen
   })
 }
 
-// Gives the first kiosk a lease that begins in January 2026, and whose years end in this month.
-fn with_years(records: Str, year_ends: Int) -> Text {
-  dated = edited(records, "kiosks.0.lease.first_month", `"2026-01"`)
-  edited(dated, "kiosks.0.lease.year_ends", "{year_ends}")
-}
-
 test "short first and last years are trued up, and a monthly lease isn't" with scenarios {
   records = edited(with_years(example, 2), "kiosks.0.lease.last_month", `"2026-06"`)
-  yearly = json.parse(records).at("kiosks").item(0).json()
-  monthly = edited(json.parse(example).at("kiosks").item(0).json(), "name", `"Monthly News"`)
+  yearly = first_kiosk(records)
+  monthly = first_kiosk_as(example, "Monthly News")
   expected = """
     Pier A Coffee
     month    traffic  baseline    lost  low  relief    minimum   of sales       rent       paid     credit     due
@@ -621,14 +565,10 @@ test "a refund for a partial year, or of more than was paid, is refused" with sc
   })
 }
 
-const backdated_example: Str = embed "../examples/backdated.json"
-const backdated_statement: Str = embed "../examples/backdated.txt"
-const backdate_path = "kiosks.0.lease.relief.backdate"
-
 test "backdating credits the months that the vendor waited" with scenarios {
   with_tool(() => {
     expect run_command("", input: backdated_example)
-      == CommandResult { stdout: backdated_statement }
+      == CommandResult { stdout: backdated_example_statement }
   })
 }
 
@@ -657,27 +597,8 @@ test "backdated months count in their year" with scenarios {
   })
 }
 
-// Returns the example with `backdate`, and one gate, which has these counts from January 2026 on.
-// The kiosk has an account from then on for each of `sales`, and paid 9,000 in each.
-fn backdating(months_to_start: Int, counts: [Int], sales: [Int]) -> Text {
-  terms = """
-    \{"threshold": 75, "months_to_start": {months_to_start}, "months_to_stop": 2, "backdate": true}
-    """
-  var records = example_with("gates.1", none)
-  records = edited(records, "kiosks.0.lease.relief", terms)
-  records = edited(records, "gates.0.passengers", "\{}")
-  for at, count in counts {
-    records = edited(records, "gates.0.passengers.2026-{(at + 1).zero_pad(2)}", "{count}")
-  }
-
-  accounts = List.filled_by(sales.size, at => """
-    \{"month": "2026-{(at + 1).zero_pad(2)}", "sales": {sales[at]}, "paid": 9000}
-    """)
-  edited(records, "kiosks.0.accounts", "[{accounts.join(",")}]")
-}
-
 test "a broken run isn't backdated, nor one that only a later count completes" with scenarios {
-  records = backdating(
+  records = example_with_backdate(
     months_to_start: 3,
     counts: [20_000, 20_000, 37_500, 20_000, 20_000, 20_000],
     sales: [25_000, 25_000, 50_000, 25_000, 25_000],
@@ -698,13 +619,13 @@ test "a broken run isn't backdated, nor one that only a later count completes" w
 }
 
 test "each closure is backdated, for just the lease that says so" with scenarios {
-  records = backdating(
+  records = example_with_backdate(
     months_to_start: 2,
     counts: [25_000, 10_000, 40_000, 45_000, 30_000, 0, 50_000],
     sales: [30_000, 20_000, 50_000, 60_000, 50_000, 0, 70_000],
   )
-  coffee = json.parse(records).at("kiosks").item(0).json()
-  news = edited(edited(coffee, "name", `"Pier A News"`), "lease.relief.backdate", "false")
+  coffee = first_kiosk(records)
+  news = first_kiosk_as(edited(records, backdate_path, "false"), "Pier A News")
   expected = """
     Pier A Coffee
     month    traffic  baseline    lost  low  relief   minimum  of sales      rent      paid     credit   due
@@ -738,7 +659,8 @@ test "--json shows backdated months, once each of them has an account" with scen
   accounts = `[{"month": "2026-01", "sales": 25000, "paid": 9000},`
     + `{"month": "2026-02", "sales": 25000, "paid": 3000, "minimum": 9500.01},`
     + `{"month": "2026-03", "sales": 10000, "paid": 9000}]`
-  var records = backdating(months_to_start: 3, counts: [20_000, 20_000, 10_000], sales: [])
+  var records =
+    example_with_backdate(months_to_start: 3, counts: [20_000, 20_000, 10_000], sales: [])
   records = edited(records, "kiosks.0.lease.first_month", `"2026-01"`)
   records = edited(records, "kiosks.0.accounts", accounts)
   figures = """
@@ -758,9 +680,11 @@ test "--json shows backdated months, once each of them has an account" with scen
 }
 
 test "backdating doesn't reach past a month with a baseline of 0" with scenarios {
-  var records = backdating(months_to_start: 2, counts: [20_000, 0, 20_000, 20_000, 50_000], sales: [
-    25_000, 0, 25_000, 25_000, 70_000,
-  ])
+  var records = example_with_backdate(
+    months_to_start: 2,
+    counts: [20_000, 0, 20_000, 20_000, 50_000],
+    sales: [25_000, 0, 25_000, 25_000, 70_000],
+  )
   records = edited(records, "kiosks.0.lease.baseline", `{"year_starting": "2025-01"}`)
   for month in 1..=12 {
     count = if month == 2 { "0" } else { "50000" }
@@ -792,17 +716,10 @@ test "a backdate of false changes nothing, and one that isn't a Bool is refused"
   })
 }
 
-// Returns the backdated example with just the accounts from month `first` through `last` of 2026.
-fn backdated_months(first: Int, last: Int) -> Text {
-  accounts = json.parse(backdated_example).at("kiosks").item(0).at("accounts").tree()
-  kept = List.filled_by(last - first + 1, at => accounts.root().item(first - 1 + at).json())
-  edited(backdated_example, "kiosks.0.accounts", "[{kept.join(",")}]")
-}
-
 test "a run can't be completed while a month that it backdates has no account" with scenarios {
   first = each(4, 5)
   with_tool(() => {
-    expect run_command("", input: backdated_months(first, 12)) == CommandResult {
+    expect run_command("", input: backdated_example_between(first, 12)) == CommandResult {
       exit_code: 1,
       stderr: "kiosk-relief: kiosk Pier A: relief is backdated to 2026-03, so that month needs an account\n",
     }
@@ -811,16 +728,10 @@ test "a run can't be completed while a month that it backdates has no account" w
 
 test "accounts may begin after a run, in one that's too short, or with a year" with scenarios {
   tenants = [
-    ("After the run", backdated_months(6, 6)),
-    ("Before it is complete", backdated_months(4, 4)),
-    ("From a year's start", with_years(backdated_months(4, 6), 3)),
-  ].map(
-    ((name, records)) => edited(
-      json.parse(records).at("kiosks").item(0).json(),
-      "name",
-      json.quote(name),
-    )
-  )
+    first_kiosk_as(backdated_example_between(6, 6), "After the run"),
+    first_kiosk_as(backdated_example_between(4, 4), "Before it is complete"),
+    first_kiosk_as(with_years(backdated_example_between(4, 6), 3), "From a year's start"),
+  ]
   expected = """
     After the run
     month    traffic  baseline    lost  low  relief   minimum  of sales      rent       paid    credit   due
@@ -856,9 +767,8 @@ test "a rate can change midyear, and again without repricing the year" with scen
     records = edited(records, "gates.{gate}.passengers.2027-01", "80000")
   }
 
-  year = json.parse(records).at("kiosks").item(0).at("accounts").json()
   january = `{"month": "2027-01", "sales": 80000, "paid": 10000, "percent_of_sales": 14}`
-  records = edited(records, "kiosks.0.accounts", "{year.trim_suffix("]")},{january}]")
+  records = with_accounts(records, accounts_of(records) + [Text(january)])
   expected = """
     Pier A
     month    traffic  baseline    lost  low  relief     minimum    of sales        rent        paid    credit       due
@@ -885,21 +795,6 @@ test "a rate can change midyear, and again without repricing the year" with scen
   })
 }
 
-// Each of these is close to a mistake, but isn't one.
-const unusual_records: Str = """
-  \{"places": ["hall"],
-  "gates": [\{"name": "A1",
-    "routes": [\{"share": 99.5, "via": ["hall"]}, \{"share": 0.5, "via": ["hall"]}],
-    "passengers": \{"2026-01": 499, "2026-02": 500, "2026-03": 50000}}],
-  "kiosks": [\{"name": "Unit 1.000", "frontage": ["hall"],
-    "lease": \{"minimum": "500.00", "percent_of_sales": 1, "baseline": \{"agreed": 50000},
-      "relief": \{"threshold": 1, "months_to_start": 1, "months_to_stop": 1}},
-    "accounts": [
-      \{"month": "2026-01", "sales": 2000, "paid": 500, "percent_of_sales": 0},
-      \{"month": "2026-02", "sales": "8000.20", "paid": 500, "percent_of_sales": 12.5},
-      \{"month": "2026-03", "sales": 60000, "paid": 600}]}]}
-  """
-
 test "a month's own rate is for that month alone, even if it's 0" with scenarios {
   figures = """
     month     traffic baseline lost  is_low in_relief sales    full_minimum minimum percentage_rent rent    relief paid   credit due
@@ -915,24 +810,6 @@ test "a month's own rate is for that month alone, even if it's 0" with scenarios
       == CommandResult { stdout: "{json.pretty(expected)}\n" }
   })
 }
-
-// Half of each gate's passengers pass the kiosk, and A1's pass it three times.
-const corner_books: Str = """
-  \{"places": ["hall", "court", "pier", "train"],
-  "gates": [
-    \{"name": "A1", "passengers": \{"2026-01": 1001, "2026-02": 401}, "routes": [
-      \{"share": 50, "via": ["hall", "court", "hall", "pier"]},
-      \{"share": 50, "via": ["train", "pier"]}]},
-    \{"name": "A2", "passengers": \{"2026-01": 599, "2026-02": 598}, "routes": [
-      \{"share": 50, "via": ["court"]},
-      \{"share": 50, "via": ["train"]}]}],
-  "kiosks": [\{"name": "Corner Books", "frontage": ["hall", "court"],
-    "lease": \{"minimum": "1000.01", "percent_of_sales": 10, "baseline": \{"agreed": 1000},
-      "relief": \{"threshold": 80, "months_to_start": 1, "months_to_stop": 1}},
-    "accounts": [
-      \{"month": "2026-01", "sales": "12000.05", "paid": 1200},
-      \{"month": "2026-02", "sales": 3000, "paid": "1000.01"}]}]}
-  """
 
 test "a passenger counts once, and halves of a passenger or a cent go up" with scenarios {
   expected = """
@@ -983,13 +860,17 @@ test "a refund of a cent more than a short year's payments is refused" with scen
 }
 
 test "a backdated month with no account is named before a split refund" with scenarios {
-  records =
-    edited(with_years(backdated_months(4, 12), 12), "kiosks.0.accounts.8.refunded", "29456.8")
+  records = edited(
+    with_years(backdated_example_between(4, 12), 12),
+    "kiosks.0.accounts.8.refunded",
+    "29456.8",
+  )
   with_tool(() => expect_refusal(records, "backdated to 2026-03"))
 }
 
 test "backdating stops at the end of a year, which can still owe a refund back" with scenarios {
-  records = edited(with_years(backdated_months(1, 6), 3), "kiosks.0.accounts.2.refunded", "250")
+  records =
+    edited(with_years(backdated_example_between(1, 6), 3), "kiosks.0.accounts.2.refunded", "250")
   expected = """
     Pier A
     month    traffic  baseline    lost  low  relief    minimum   of sales       rent       paid     credit     due
