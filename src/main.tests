@@ -56,6 +56,8 @@ const example_figures: Str = """
 
 // Turns a table of figures into a JSON list, with an object for each row.
 fn json_of(figures: Str) -> Text {
+  if figures.is_empty() { return "[]" }
+
   rows = figures.lines().map(line => line.words().list())
   objects = rows[1..].map(row => {
     members = List.filled_by(row.size, at => "\"{rows[0][at]}\":{row[at]}")
@@ -65,12 +67,18 @@ fn json_of(figures: Str) -> Text {
   "[{objects.join(",")}]"
 }
 
+// Returns what --json prints for one kiosk, from tables of its months' figures and of any years'.
+fn statement_json(kiosk: Str, months: Str, credit: Str, due: Str, years: Str? = none) -> Text {
+  var members = "\"kiosk\":{json.quote(kiosk)},\"months\":{json_of(months)}"
+  if years is some(figures) { members.add(",\"years\":{json_of(figures)}") }
+  members.add(",\"total_credit\":{credit},\"total_due\":{due}")
+  json.pretty(`[{` + members + `}]`) + "\n"
+}
+
 test "--json prints the whole example, and nothing else" with scenarios {
-  expected = `[{"kiosk":"Pier A Coffee","months":`
-    + json_of(example_figures)
-    + `,"total_credit":11940.00,"total_due":460.00}]`
+  expected = statement_json("Pier A Coffee", example_figures, credit: "11940.00", due: "460.00")
   with_tool(() => {
-    expect run_command("--json in") == CommandResult { stdout: "{json.pretty(expected)}\n" }
+    expect run_command("--json in") == CommandResult { stdout: expected }
   })
 }
 
@@ -107,6 +115,11 @@ test "statements that can't be written exit with 3" with scenarios {
     expect tool.wait_for_exit(1s) == 3
     expect tool.stderr().starts_with("kiosk-relief: the output is incomplete: ")
   })
+}
+
+// Expects the command to print just these tables, and a newline after their last row.
+fn expect_tables(input: Str, tables: Str) {
+  expect run_command("", input: input) == CommandResult { stdout: "{tables}\n" }
 }
 
 // Expects the command to refuse `input`, with a message that has `reason` in it.
@@ -326,10 +339,7 @@ const shut_twice_statement: Str = """
   """
 
 test "months with a baseline of 0 don't end relief while the pier is shut" with scenarios {
-  with_tool(() => {
-    expect run_command("", input: shut_twice)
-      == CommandResult { stdout: "{shut_twice_statement}\n" }
-  })
+  with_tool(() => expect_tables(shut_twice, shut_twice_statement))
 }
 
 test "a route with no places is refused" with scenarios {
@@ -362,9 +372,7 @@ test "a kiosk is settled though a detour keeps everyone away throughout" with sc
     2026-03        0    50,000  50,000  yes     yes      0.00    300.00    300.00  9,000.00   8,700.00  0.00
     total                                                                                    17,400.00  0.00
     """
-  with_tool(() => {
-    expect run_command("", input: records) == CommandResult { stdout: "{expected}\n" }
-  })
+  with_tool(() => expect_tables(records, expected))
 }
 
 test "a kiosk or a gate that's listed again in another spelling is refused" with scenarios {
@@ -420,9 +428,7 @@ test "a seasonal kiosk gets back what it overpaid in an ordinary year" with scen
     final                                          120,000.00  130,680.00  130,680.00  133,680.00  3,000.00  0.00
     total                                                                                          3,000.00  0.00
     """
-  with_tool(() => {
-    expect run_command("", input: records) == CommandResult { stdout: "{expected}\n" }
-  })
+  with_tool(() => expect_tables(records, expected))
 }
 
 test "short first and last years are trued up, and a monthly lease isn't" with scenarios {
@@ -452,10 +458,7 @@ test "short first and last years are trued up, and a monthly lease isn't" with s
     2026-06   51,000    50,000       0   no      no  9,000.00  8,880.00  9,000.00  9,000.00       0.00    0.00
     total                                                                                    11,940.00  460.00
     """
-  with_tool(() => {
-    expect run_command("", input: example_with("kiosks", "[{yearly},{monthly}]"))
-      == CommandResult { stdout: "{expected}\n" }
-  })
+  with_tool(() => expect_tables(example_with("kiosks", "[{yearly},{monthly}]"), expected))
 }
 
 test "a partial year and an open one are the sums of their months" with scenarios {
@@ -470,19 +473,14 @@ test "a partial year and an open one are the sums of their months" with scenario
     open                                             17,460.00  16,800.00  17,460.00  17,000.00       0.00  460.00
     total                                                                                        11,940.00  460.00
     """
-  with_tool(() => {
-    expect run_command("", input: with_years(example_from_march(), 4))
-      == CommandResult { stdout: "{expected}\n" }
-  })
+  with_tool(() => expect_tables(with_years(example_from_march(), 4), expected))
 }
 
 test "with a year end and no accounts, --json has an empty list of years" with scenarios {
   records = with_years(example_with("kiosks.0.accounts", "[]"), 12)
-  expected =
-    `[{"kiosk":"Pier A Coffee","months":[],"years":[],"total_credit":0.00,"total_due":0.00}]`
+  expected = statement_json("Pier A Coffee", months: "", credit: "0.00", due: "0.00", years: "")
   with_tool(() => {
-    expect run_command("--json", input: records)
-      == CommandResult { stdout: "{json.pretty(expected)}\n" }
+    expect run_command("--json", input: records) == CommandResult { stdout: expected }
   })
 }
 
@@ -515,14 +513,15 @@ test "--json gives every figure of a refunded year, and of an open one" with sce
     "2026-01" "2026-04" "final" 175500.00 36000.00     22950.00 21060.00        22950.00 13050.00 1710.00 11940.00 24660.00 1710.00 0.00
     "2026-05" "2026-06" "open"  140000.00 18000.00     17460.00 16800.00        17460.00 540.00   0.00    0.00     17000.00 0.00    460.00
     """
-  expected = `[{"kiosk":"Pier A Coffee","months":`
-    + json_of(example_figures)
-    + `,"years":`
-    + json_of(year_figures)
-    + `,"total_credit":1710.00,"total_due":460.00}]`
+  expected = statement_json(
+    "Pier A Coffee",
+    example_figures,
+    credit: "1710.00",
+    due: "460.00",
+    years: year_figures,
+  )
   with_tool(() => {
-    expect run_command("--json", input: records)
-      == CommandResult { stdout: "{json.pretty(expected)}\n" }
+    expect run_command("--json", input: records) == CommandResult { stdout: expected }
   })
 }
 
@@ -547,9 +546,7 @@ test "a year's refund is shown under its payments" with scenarios {
     final                                            106,000.00  99,079.20  106,000.00  106,000.00      0.00  0.00
     total                                                                                               0.00  0.00
     """
-  with_tool(() => {
-    expect run_command("", input: records) == CommandResult { stdout: "{expected}\n" }
-  })
+  with_tool(() => expect_tables(records, expected))
 }
 
 test "a refund for a partial year, or of more than was paid, is refused" with scenarios {
@@ -591,10 +588,7 @@ test "backdated months count in their year" with scenarios {
     final                                            92,000.00  99,079.20  99,079.20  128,536.00  29,456.80  0.00
     total                                                                                         29,456.80  0.00
     """
-  with_tool(() => {
-    expect run_command("", input: with_years(backdated_example, 12))
-      == CommandResult { stdout: "{expected}\n" }
-  })
+  with_tool(() => expect_tables(with_years(backdated_example, 12), expected))
 }
 
 test "a broken run isn't backdated, nor one that only a later count completes" with scenarios {
@@ -613,9 +607,7 @@ test "a broken run isn't backdated, nor one that only a later count completes" w
     2026-05   20,000    50,000  30,000  yes      no  9,000.00  3,000.00  9,000.00  9,000.00    0.00  0.00
     total                                                                                      0.00  0.00
     """
-  with_tool(() => {
-    expect run_command("", input: records) == CommandResult { stdout: "{expected}\n" }
-  })
+  with_tool(() => expect_tables(records, expected))
 }
 
 test "each closure is backdated, for just the lease that says so" with scenarios {
@@ -649,10 +641,7 @@ test "each closure is backdated, for just the lease that says so" with scenarios
     2026-07   50,000    50,000       0   no     yes  9,000.00  8,400.00  9,000.00  9,000.00       0.00  0.00
     total                                                                                    17,400.00  0.00
     """
-  with_tool(() => {
-    expect run_command("", input: edited(records, "kiosks", "[{coffee},{news}]"))
-      == CommandResult { stdout: "{expected}\n" }
-  })
+  with_tool(() => expect_tables(edited(records, "kiosks", "[{coffee},{news}]"), expected))
 }
 
 test "--json shows backdated months, once each of them has an account" with scenarios {
@@ -669,13 +658,10 @@ test "--json shows backdated months, once each of them has an account" with scen
     "2026-02" 20000   50000    30000 true   true      25000.00 9500.01      3800.00 3000.00         3800.00 5700.01 3000.00 0.00    800.00
     "2026-03" 10000   50000    40000 true   true      10000.00 9000.00      1800.00 1200.00         1800.00 7200.00 9000.00 7200.00 0.00
     """
-  expected = `[{"kiosk":"Pier A Coffee","months":`
-    + json_of(figures)
-    + `,"total_credit":12600.00,"total_due":800.00}]`
+  expected = statement_json("Pier A Coffee", figures, credit: "12600.00", due: "800.00")
   with_tool(() => {
     expect_refusal(edited(records, "kiosks.0.accounts.0", none), "backdated to 2026-01")
-    expect run_command("--json", input: records)
-      == CommandResult { stdout: "{json.pretty(expected)}\n" }
+    expect run_command("--json", input: records) == CommandResult { stdout: expected }
   })
 }
 
@@ -701,9 +687,7 @@ test "backdating doesn't reach past a month with a baseline of 0" with scenarios
     2026-05   50,000    50,000       0   no     yes  9,000.00  8,400.00  9,000.00  9,000.00       0.00  0.00
     total                                                                                    10,800.00  0.00
     """
-  with_tool(() => {
-    expect run_command("", input: records) == CommandResult { stdout: "{expected}\n" }
-  })
+  with_tool(() => expect_tables(records, expected))
 }
 
 test "a backdate of false changes nothing, and one that isn't a Bool is refused" with scenarios {
@@ -751,10 +735,9 @@ test "accounts may begin after a run, in one that's too short, or with a year" w
     open                                             9,000.00  10,465.20  10,465.20  30,000.00  19,534.80  0.00
     total                                                                                       19,534.80  0.00
     """
-  with_tool(() => {
-    expect run_command("", input: edited(backdated_example, "kiosks", "[{tenants.join(",")}]"))
-      == CommandResult { stdout: "{expected}\n" }
-  })
+  with_tool(
+    () => expect_tables(edited(backdated_example, "kiosks", "[{tenants.join(",")}]"), expected)
+  )
 }
 
 test "a rate can change midyear, and again without repricing the year" with scenarios {
@@ -790,9 +773,7 @@ test "a rate can change midyear, and again without repricing the year" with scen
     open                                              10,000.00   11,200.00   11,200.00   10,000.00      0.00  1,200.00
     total                                                                                                0.00  8,861.20
     """
-  with_tool(() => {
-    expect run_command("", input: records) == CommandResult { stdout: "{expected}\n" }
-  })
+  with_tool(() => expect_tables(records, expected))
 }
 
 test "a month's own rate is for that month alone, even if it's 0" with scenarios {
@@ -802,12 +783,9 @@ test "a month's own rate is for that month alone, even if it's 0" with scenarios
     "2026-02" 500     50000    49500 false  false     8000.20  500.00       500.00  1000.03         1000.03 0.00   500.00 0.00   500.03
     "2026-03" 50000   50000    0     false  false     60000.00 500.00       500.00  600.00          600.00  0.00   600.00 0.00   0.00
     """
-  expected = `[{"kiosk":"Unit 1.000","months":`
-    + json_of(figures)
-    + `,"total_credit":495.01,"total_due":500.03}]`
+  expected = statement_json("Unit 1.000", figures, credit: "495.01", due: "500.03")
   with_tool(() => {
-    expect run_command("--json", input: unusual_records)
-      == CommandResult { stdout: "{json.pretty(expected)}\n" }
+    expect run_command("--json", input: unusual_records) == CommandResult { stdout: expected }
   })
 }
 
@@ -819,9 +797,7 @@ test "a passenger counts once, and halves of a passenger or a cent go up" with s
     2026-02      500     1,000   500  yes     yes    500.01    300.00    500.01  1,000.01  500.00  0.00
     total                                                                                  500.00  0.01
     """
-  with_tool(() => {
-    expect run_command("", input: corner_books) == CommandResult { stdout: "{expected}\n" }
-  })
+  with_tool(() => expect_tables(corner_books, expected))
 }
 
 test "a table replaces a name's control characters and marks, and the JSON doesn't" with scenarios {
@@ -833,7 +809,7 @@ test "a table replaces a name's control characters and marks, and the JSON doesn
     total                                                                         0.00  0.00
     """
   with_tool(() => {
-    expect run_command("", input: records) == CommandResult { stdout: "{expected}\n" }
+    expect_tables(records, expected)
     printed = json.parse(run_command("--json", input: records).stdout)
     expect printed.root().item(0).at("kiosk").text() == "Corner\u{200f} Books\u{1b}"
   })
@@ -885,9 +861,7 @@ test "backdating stops at the end of a year, which can still owe a refund back" 
     open                                              9,000.00  10,465.20  10,465.20  30,000.00  19,534.80    0.00
     total                                                                                        19,534.80  250.00
     """
-  with_tool(() => {
-    expect run_command("", input: records) == CommandResult { stdout: "{expected}\n" }
-  })
+  with_tool(() => expect_tables(records, expected))
 }
 
 test "leaving off a refunded year's last account takes the refund with it" with scenarios {
