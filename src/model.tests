@@ -3,7 +3,7 @@ import json
 import random { Rng }
 import time { YearMonth }
 import ./airport { Airport }
-import ./kiosk { Account, Kiosk, Lease, Line }
+import ./kiosk { Account, CalendarMonth, Kiosk, Lease, Line }
 import ./lease_year { Year }
 import ./relief
 import ./report
@@ -55,7 +55,16 @@ fn any_account(edit rng: Rng, month: YearMonth) -> Account {
     sales: Amount.units(rng.below(6_000)),
     paid: Amount.units(rng.below(1_200)),
     minimum: if rng.below(6) == 0 { some(Amount.units(rng.below(1_000))) } else { none },
+    percent_of_sales: if rng.below(6) == 0 { some(any_rate(edit rng)) } else { none },
   }
+}
+
+// A year seldom ends inside a backdated run by chance, so if the kiosk has one, half end there.
+fn any_year_end(edit rng: Rng, gates: [Gate], tenant: Kiosk) -> CalendarMonth {
+  backdated =
+    model_relief(gates, tenant).filter(each => each.backdated_by is some(by) and each.month < by)
+  if backdated.is_empty() or rng.below(2) == 0 { return 1 + rng.below(12) }
+  backdated[rng.below(backdated.size)].month.month
 }
 
 fn any_kiosk(edit rng: Rng, name: Str, gates: [Gate]) -> Kiosk {
@@ -79,12 +88,14 @@ fn any_kiosk(edit rng: Rng, name: Str, gates: [Gate]) -> Kiosk {
     } else {
       none
     },
-    year_ends: if has_years { some(1 + rng.below(12)) } else { none },
   }
 
   accounts = months[first_account..].map(month => any_account(edit rng, month))
   frontage = List.filled_by(1 + rng.below(3), _ => places[rng.below(places.size)])
   var tenant = Kiosk { name, frontage, lease, accounts }
+  if has_years {
+    tenant.lease.year_ends = any_year_end(edit rng, gates, tenant)
+  }
 
   // Accounts that begin late are refused unless they go back to any month that they backdate.
   if model_missing_month(gates, tenant) is some(first) {
@@ -106,13 +117,7 @@ fn any_airport(seed: u64) -> Airport {
   }
 
   gates = ["A", "B", "C"].map(name => any_gate(edit rng, name)) + [closed]
-  var kiosks = ["Coffee", "News"].map(name => any_kiosk(edit rng, name, gates))
-  for edit tenant in kiosks {
-    for edit account in tenant.accounts {
-      if rng.below(6) == 0 { account.percent_of_sales = any_rate(edit rng) }
-    }
-  }
-
+  kiosks = ["Coffee", "News"].map(name => any_kiosk(edit rng, name, gates))
   Airport { places, gates, kiosks }
 }
 
@@ -351,7 +356,27 @@ fn model_totals(gates: [Gate], tenant: Kiosk) -> (Int, Int) {
   (outcomes.sum(row => row.credit), outcomes.sum(row => row.due))
 }
 
-fn outcome_of(year: Year) -> YearOutcome {
+fn outcome_of_line(line: Line) -> Outcome {
+  Outcome {
+    month: line.month,
+    traffic: line.traffic.actual,
+    baseline: line.traffic.baseline,
+    lost: line.traffic.lost(),
+    is_low: line.is_low,
+    in_relief: line.in_relief,
+    sales: line.sales.units,
+    full_minimum: line.settlement.full_minimum.units,
+    minimum: line.settlement.minimum.units,
+    percentage_rent: line.settlement.percentage_rent.units,
+    rent: line.settlement.rent.units,
+    relief: line.settlement.relief.units,
+    paid: line.settlement.paid.units,
+    credit: line.settlement.credit.units,
+    due: line.settlement.due.units,
+  }
+}
+
+fn outcome_of_year(year: Year) -> YearOutcome {
   YearOutcome {
     from: year.from,
     through: year.through,
@@ -374,26 +399,8 @@ test "the statements match the model" (seed: u64) {
   records = any_refunded_airport(seed)
   statements = records.settle()
   for at, tenant in records.kiosks {
-    outcomes = statements[at].lines.map(line => Outcome {
-      month: line.month,
-      traffic: line.traffic.actual,
-      baseline: line.traffic.baseline,
-      lost: line.traffic.lost(),
-      is_low: line.is_low,
-      in_relief: line.in_relief,
-      sales: line.sales.units,
-      full_minimum: line.settlement.full_minimum.units,
-      minimum: line.settlement.minimum.units,
-      percentage_rent: line.settlement.percentage_rent.units,
-      rent: line.settlement.rent.units,
-      relief: line.settlement.relief.units,
-      paid: line.settlement.paid.units,
-      credit: line.settlement.credit.units,
-      due: line.settlement.due.units,
-    })
-
-    expect outcomes == model(records.gates, tenant)
-    expect statements[at].years.map(years => years.map(outcome_of))
+    expect statements[at].lines.map(outcome_of_line) == model(records.gates, tenant)
+    expect statements[at].years.map(years => years.map(outcome_of_year))
       == model_years(records.gates, tenant)
   }
 }
@@ -625,11 +632,16 @@ fn expect_kept(lease: Lease, lines: [Line], later: [Line]) {
   }
 }
 
-test "later months never change a month that's already settled" (seed: u64, kept: u8) {
-  var records = any_airport(seed)
-  all_lines = records.settle()[0].lines
-  records.kiosks[0].accounts.truncate(Int(kept) % all_lines.size)
-  expect_kept(records.kiosks[0].lease, records.settle()[0].lines, all_lines)
+// Expects the records to be refused, since the kiosk's accounts begin inside a run that they
+// backdate, or inside a refunded year. If they do both, the backdated month is named.
+fn expect_split_refused(records: Airport, tenant: Kiosk) {
+  if model_missing_month(records.gates, tenant) is some(month) {
+    expect records.settle() fails :bad_accounts(name, :backdated_without_account(named))
+      and name == tenant.name
+      and named == month
+  } else {
+    expect records.settle() fails :bad_accounts(name, :misplaced_refund(_)) and name == tenant.name
+  }
 }
 
 test "leaving off earlier accounts changes no line, unless it splits a run or a refund" (
@@ -644,11 +656,9 @@ test "leaving off earlier accounts changes no line, unless it splits a run or a 
     splits_refund = (whole.years else []).any(
       year => year.refunded > 0 and year.from < line.month <= year.through
     )
-    if model_missing_month(records.gates, records.kiosks[0]) is some(month) {
-      expect records.settle() fails :bad_accounts("Coffee", :backdated_without_account(named))
-        and named == month
-    } else if splits_refund {
-      expect records.settle() fails :bad_accounts("Coffee", :misplaced_refund(_))
+    splits_run = model_missing_month(records.gates, records.kiosks[0]) is not none
+    if splits_run or splits_refund {
+      expect_split_refused(records, records.kiosks[0])
     } else {
       expect records.settle()[0].lines == whole.lines[count..]
     }
@@ -685,7 +695,7 @@ test "settling a few months at a time never loses a month's relief" (seed: u64, 
   expect billed.values() == whole
 }
 
-test "later accounts never change a final year, or its lines" (seed: u64, kept: u8) {
+test "later accounts only backdate, and never change a final year" (seed: u64, kept: u8) {
   var records = any_refunded_airport(seed)
   later = records.settle()
   for edit tenant in records.kiosks { tenant.accounts.truncate(Int(kept) % tenant.accounts.size) }
@@ -697,7 +707,7 @@ test "later accounts never change a final year, or its lines" (seed: u64, kept: 
   }
 }
 
-test "later counts never change a final year, or its lines" (seed: u64, kept: u8) {
+test "later counts only backdate, and never change a final year" (seed: u64, kept: u8) {
   var records = any_refunded_airport(seed)
   later = records.settle()[0]
   last = later.lines[Int(kept) % later.lines.size].month
@@ -711,7 +721,7 @@ test "later counts never change a final year, or its lines" (seed: u64, kept: u8
     == (later.years else []).filter(year => year.status == :final and year.through <= last)
 }
 
-test "a refunded year's accounts can be left off all together, but not in part" (seed: u64) {
+test "accounts can begin with any year, but not partway through a refunded one" (seed: u64) {
   records = any_refunded_airport(seed)
   for number, statement in records.settle() {
     years = statement.years else continue
@@ -722,11 +732,7 @@ test "a refunded year's accounts can be left off all together, but not in part" 
 
       if year.refunded > 0 and year.from < year.through {
         rest.kiosks[number].accounts.remove(0)
-        if model_missing_month(rest.gates, rest.kiosks[number]) is none {
-          expect rest.settle() fails :bad_accounts(_, :misplaced_refund(_))
-        } else {
-          expect rest.settle() fails :bad_accounts(_, :backdated_without_account(_))
-        }
+        expect_split_refused(rest, rest.kiosks[number])
       }
     }
   }
