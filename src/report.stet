@@ -8,58 +8,89 @@ import ./kiosk { Line }
 import ./lease_year { Status, Year }
 import ./units { Money, Passengers }
 
+// One row of a table. A column that isn't given is blank.
+data Row {
+  label: Text,
+  traffic: Text = "",
+  baseline: Text = "",
+  lost: Text = "",
+  low: Text = "",
+  relief: Text = "",
+  minimum: Text = "",
+  of_sales: Text = "",
+  rent: Text = "",
+  paid: Text = "",
+  credit: Text = "",
+  due: Text = "",
+}
+
+// The headings are in the same order as a row's cells.
 const headings: List<Text> = [
   "month", "traffic", "baseline", "lost", "low", "relief", "minimum", "of sales", "rent", "paid",
   "credit", "due",
 ]
 
-fn cells(line: Line) -> List<Text> {
-  traffic = line.traffic
-  amounts = line.settlement
-  counts = [traffic.actual, traffic.baseline, traffic.lost()].map(count => count.with_commas())
-  flags = [line.is_low, line.in_relief].map(flag => Text(if flag { "yes" } else { "no" }))
-  money = [
-    amounts.minimum,
-    amounts.percentage_rent,
-    amounts.rent,
-    amounts.paid,
-    amounts.credit,
-    amounts.due,
-  ]
-  ["{line.month}"] + counts + flags + money.map(amount => amount.text().with_commas())
+fn Row.cells(take self) -> List<Text> {
+  Row { label, traffic, baseline, lost, low, relief, minimum, of_sales, rent, paid, credit, due } =
+    take self
+  [label, traffic, baseline, lost, low, relief, minimum, of_sales, rent, paid, credit, due]
 }
 
-fn year_cells(year: Year) -> List<Text> {
-  money = [year.minimum, year.percentage_rent, year.rent, year.paid, year.credit, year.due]
-  summary_cells(year.status.name, money)
+fn money(amount: Money) -> Text { amount.text().with_commas() }
+
+fn yes_or_no(flag: Bool) -> Text {
+  if flag { "yes" } else { "no" }
+}
+
+fn month_row(line: Line) -> Row {
+  amounts = line.settlement
+  Row {
+    label: "{line.month}",
+    traffic: line.traffic.actual.with_commas(),
+    baseline: line.traffic.baseline.with_commas(),
+    lost: line.traffic.lost().with_commas(),
+    low: yes_or_no(line.is_low),
+    relief: yes_or_no(line.in_relief),
+    minimum: money(amounts.minimum),
+    of_sales: money(amounts.percentage_rent),
+    rent: money(amounts.rent),
+    paid: money(amounts.paid),
+    credit: money(amounts.credit),
+    due: money(amounts.due),
+  }
 }
 
 // The refund goes under `paid`, so that the column adds up to the year's.
-fn refund_cells(year: Year) -> List<Text> {
-  paid = headings.find("paid") else panic("there's a column of payments")
-  ["refund"] + List<Text>.filled(paid - 1, "") + ["-{year.refunded.text().with_commas()}"]
+fn refund_row(year: Year) -> Row { Row { label: "refund", paid: "-{money(year.refunded)}" } }
+
+fn year_row(year: Year) -> Row {
+  Row {
+    label: year.status.name,
+    minimum: money(year.minimum),
+    of_sales: money(year.percentage_rent),
+    rent: money(year.rent),
+    paid: money(year.paid),
+    credit: money(year.credit),
+    due: money(year.due),
+  }
 }
 
-// A row with a label in the first column, and amounts in the last ones.
-fn summary_cells(label: Str, money: [Money]) -> List<Text> {
-  require money.size < headings.size
-
-  blanks = List<Text>.filled(headings.size - 1 - money.size, "")
-  [Text(label)] + blanks + money.map(amount => amount.text().with_commas())
+fn total_row(statement: Statement) -> Row {
+  Row { label: "total", credit: money(statement.total_credit), due: money(statement.total_due) }
 }
 
 fn section(statement: Statement) -> Text {
   year_through = Map.of(statement.years else [], year => (year.through, year))
   var rows: List<List<Text>> = [headings]
   for line in statement.lines {
-    rows.push(cells(line))
+    rows.push(month_row(line).cells())
     if year_through.get(line.month) is some(year) {
-      if year.refunded > 0 { rows.push(refund_cells(year)) }
-      rows.push(year_cells(year))
+      if year.refunded > 0 { rows.push(refund_row(year).cells()) }
+      rows.push(year_row(year).cells())
     }
   }
 
-  rows.push(summary_cells("total", [statement.total_credit, statement.total_due]))
+  rows.push(total_row(statement).cells())
   alignments =
     List.filled_by(headings.size, at => if at == 0 { unicode.Align.left } else { :right })
   "{printf.replace_control_chars(statement.kiosk)}\n{unicode.format_table(rows, alignments)}"
