@@ -101,13 +101,13 @@ fn decimals_in(node: json.Node, steps: [Text], path: Str) -> List<(List<Text>, T
 }
 
 // The records are written with a point in every amount and percentage, so this finds them all.
-test "any amount or percentage is read with two places, and refused with more" (seed: u64) {
+test "any amount or percentage is read with two decimals, and refused with more" (seed: u64) {
   var rng = random.new(seed)
   records = any_refunded_airport(seed)
   document = json.parse(json.encode(records))
   fields = decimals_in(document.root(), [], "").group_by(((steps, _, _)) => steps.last())
-  places_of_field = fields.values()[rng.below(fields.size)]
-  (steps, path, written) = places_of_field[rng.below(places_of_field.size)]
+  numbers = fields.values()[rng.below(fields.size)]
+  (steps, path, written) = numbers[rng.below(numbers.size)]
 
   extra = ["", "0", "00", "5", "0".repeat(30)][rng.below(5)]
   spelling = if rng.below(2) == 0 { written + extra } else { json.quote(written + extra) }

@@ -123,7 +123,8 @@ test "a percentage that sets the rent is accepted just if it's 0, or from 1 to 1
   }
 }
 
-test "a third place is refused however it's spelled or decoded, but not in a name" with scenarios {
+test "a third decimal is refused however it's spelled or decoded, but not in a name"
+    with scenarios {
   with_tool(() => {
     for minimum in ["9.000e3", "0.000", `"9\u002e000"`, `"9.00\u0030"`] {
       records = example.replace(`"minimum": 9000`, `"minimum": ` + minimum)

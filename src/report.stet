@@ -99,7 +99,10 @@ fn section(statement: Statement) -> Text {
 // Returns a table for each kiosk, with a blank line between them.
 pub fn tables(statements: [Statement]) -> Text { statements.map(section).join("\n") }
 
-// An amount in the JSON. Money's reader is written by hand, so it can't be proved to read back.
+// An amount in the JSON. `as_json` claims that its text reads back as the same figures, and the
+// prover can only show that of a type whose JSON reader the compiler writes. Money has its own
+// reader, which refuses a third digit after the point, so the records below use this plain decimal
+// instead.
 type Figure = Decimal(2)
 
 fn figure(amount: Money) -> Figure { Figure.units(amount.units) }
@@ -130,6 +133,8 @@ data JsonMonth {
   due: Figure,
 }
 
+// This repeats `Year` only to hold a Figure in place of each Money. A field that's added there has
+// to be added here too, or it won't be in the JSON.
 data JsonYear {
   from: YearMonth,
   through: YearMonth,

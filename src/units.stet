@@ -2,8 +2,11 @@
 import format
 import json { Json }
 
-// An exact amount in the lease's currency.
+// An exact amount in the lease's currency. It has the arithmetic and the JSON reader, and may be
+// negative, as the difference of two payments may be.
 pub type Amount = Decimal(2)
+
+// An Amount that isn't negative, which is what the records and the statements hold.
 pub type Money = Amount where it >= 0, "can't be negative"
 
 // Returns none if the sum doesn't fit.
@@ -15,7 +18,10 @@ pub fn total(amounts: [Money]) -> Money? {
   Money.of(Amount.units(cents))
 }
 
+// Any number in percent. Like Amount, it has the arithmetic and the JSON reader, and no range.
 pub type Percentage = Decimal(2)
+
+// A Percentage that's a share of a whole, such as the passengers who take one route.
 pub type Percent = Percentage where 0 <= it <= 100, "must be a percentage from 0 to 100"
 
 // A threshold or a share of sales. One below 1% was surely meant as a fraction.
@@ -38,27 +44,27 @@ pub Percentage is Json {
   }
 }
 
-// Reads a number as any Decimal(2) is read, but refuses even a 0 in a third place. Whoever writes
-// 9.000 may well mean nine thousand.
+// Reads a number as any Decimal(2) is read, but refuses a third digit after the point, even a 0.
+// Whoever writes 9.000 may well mean nine thousand.
 fn read_hundredths<I: format.Reader of json.In>(edit input: I) -> Int? {
   (written, hundredths) = try input.own(reader => {
     var ahead = copy reader
     (ahead.digits() else "", try reader.units(2))
   })
 
-  accepted = if places_written(written) <= 2 { some(hundredths) } else { none }
+  accepted = if digits_after_point(written) <= 2 { some(hundredths) } else { none }
   input.read_or_unfit(accepted, "must have at most 2 digits after the point")
 }
 
 const digits = ascii_set("0123456789")
 
 // Counts the digits between a number's point and any exponent.
-fn places_written(number: Str) -> Int {
+fn digits_after_point(number: Str) -> Int {
   fraction = number.cut('.').1 else return 0
   fraction.skip(0, digits)
 }
 
-expect ["9000", "9.5", "9.000", "9.00e3", "9.000E+3"].map(places_written) == [0, 1, 3, 2, 3]
+expect ["9000", "9.5", "9.000", "9.00e3", "9.000E+3"].map(digits_after_point) == [0, 1, 3, 2, 3]
 
 // 100%, in the hundredths of a percent that a Percent's `units` counts.
 pub const whole = 10_000
