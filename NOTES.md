@@ -22,7 +22,6 @@
 9. Adding later accounts never changes a final year, or any of its months' lines.
 
 ## Other rules
-- The month that completes a recovery is the first without relief.
 - The cause of a loss doesn't matter, since counts by gate can't tell a closure from a quiet month.
 - A connecting passenger who's in the counts of two gates is two passengers. For rule 1, the counts
   have to put each passenger at one gate.
